@@ -1,0 +1,51 @@
+import ./crate { Reading }
+
+test "a crate has a twin if the same pairs of bottles can be chained in another order" {
+  expect has_twin(:moor, [1, 1, 1, 2, 1])
+  expect has_twin(:moor, [1, 2, 3, 1, 4])
+  expect not has_twin(:moor, [2, 1, 1, 1, 1])
+}
+
+// Groups the arrangements by all that can be heard of them. A crate is fair if it shares its group
+// with nothing but its mirror image.
+fn fair_crates(road: Road) -> Set<List<Level>> {
+  var groups = Map<List<Reading>, List<List<Level>>>()
+  crossings = road.crossings()
+  for crate in road.arrangements() {
+    groups.get_or_insert(crossings.map(it => listen(crate, it)), []).push(crate)
+  }
+
+  var fair = Set<List<Level>>()
+  for _, group in groups {
+    if group.size == 1 or (group.size == 2 and group[0] == group[1].reversed()) {
+      for crate in group { fair.add(crate) }
+    }
+  }
+
+  fair
+}
+
+// These leave out mirror images, and came from a separate model of the rules.
+table fair_count(road: Road) -> Int {
+  :dairy   => 18
+  :orchard => 136
+  :moor    => 364
+  :ridge   => 1155
+  :night   => 3545
+}
+
+test "each road has plenty of fair crates, and only those are packed" {
+  set_time_limit(120s)
+  road = each(Road.all)
+  fair = fair_crates(road)
+  expect road.arrangements().count(it => fair.has(it) and it <= it.reversed()) == fair_count(road)
+
+  var packed = Set<List<Level>>()
+  for seed in 0..20 {
+    crate = pack(road, seed)
+    expect fair.has(crate) and Set.of(crate).size > 1
+    packed.add(crate)
+  }
+
+  expect packed.size >= 10
+}

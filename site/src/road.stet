@@ -24,6 +24,11 @@ pub fn Road.all_levels(self) -> List<Level> {
   levels
 }
 
+// The levels that would rattle on this crossing, if the crate had them.
+pub fn Road.shaken_by(self, crossing: Crossing) -> List<Level> {
+  @all_levels().filter(level => crossing.shakes(level))
+}
+
 // Whether this road's crate could be packed like this.
 pub fn Road.allows(self, crate: [Level]) -> Bool {
   crate.size == @slots and crate.all(level => level <= @levels)

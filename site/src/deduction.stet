@@ -1,0 +1,58 @@
+// What a perfect listener would know after some crossings, and what they'd try next.
+import ./crate { Reading, is_same_or_mirrored, listen }
+import ./packing { sound_alike }
+import ./road { Road }
+import ./shaking { Crossing, Level }
+
+// The arrangements that would have sounded just as `crate` did.
+fn still_possible(road: Road, crate: [Level], heard: [Crossing]) -> List<List<Level>> {
+  road.arrangements().filter(other => sound_alike(other, crate, heard))
+}
+
+// How many arrangements fit what's been heard. A row and its mirror image count as one.
+pub fn count_possible(road: Road, crate: [Level], heard: [Crossing]) -> Int {
+  still_possible(road, crate, heard).count(other => other <= other.reversed())
+}
+
+// Whether every guess that fits what's been heard would be accepted.
+pub fn is_certain(road: Road, crate: [Level], heard: [Crossing]) -> Bool {
+  claim result == every guess: List<Level> {
+    if road.allows(guess) and sound_alike(guess, crate, heard) {
+      guess == crate or guess == crate.reversed()
+    }
+  }
+
+  still_possible(road, crate, heard).all(other => is_same_or_mirrored(other, crate))
+}
+
+// The crossing that's likely to leave the fewest arrangements, or none if there's no more to learn.
+// It goes only by what's been heard, so the choice gives nothing else away.
+pub fn most_telling(road: Road, crate: [Level], heard: [Crossing]) -> Crossing? {
+  if is_certain(road, crate, heard) { return none }
+  possible = still_possible(road, crate, heard)
+  distinct_crossings(road).min_by(crossing => confusion(possible, crossing))
+}
+
+// How many pairs of these arrangements the crossing can't tell apart.
+fn confusion(possible: [List<Level>], crossing: Crossing) -> Int {
+  var sizes = Map<Reading, Int>()
+  for crate in possible { sizes.get_or_insert(listen(crate, crossing), 0) += 1 }
+  sizes.values().sum(size => size * (size - 1) / 2)
+}
+
+// Crossings that shake the same levels tell the same story, so this keeps the loudest of each kind.
+fn distinct_crossings(road: Road) -> List<Crossing> {
+  levels = road.all_levels()
+  var kinds = Map<List<Level>, Crossing>()
+  for crossing in road.crossings().sorted_by(it => levels.sum(level => Int(it.strength(level)))) {
+    kinds[road.shaken_by(crossing)] = crossing
+  }
+
+  kinds.values()
+}
+
+// A crossing on which a wrong guess would have sounded different from the crate.
+pub fn giveaway(road: Road, crate: [Level], guess: [Level]) -> Crossing? {
+  distinct_crossings(road)
+    .first_where(crossing => listen(guess, crossing) != listen(crate, crossing))
+}

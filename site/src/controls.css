@@ -1,0 +1,10 @@
+.settings { display: flex; flex-wrap: wrap; gap: 0.5rem 1.5rem }
+.setting { display: grid; flex: 1 1 auto; gap: 0.25rem; color: var(--muted-foreground); font-size: 0.875rem; font-weight: 400 }
+.setting:first-child { flex: 9 1 12rem }
+.setting b { color: var(--foreground); font-variant-numeric: tabular-nums }
+.setting input { width: 100%; height: 2.25rem; margin: 0 }
+.segmented { display: flex; width: 100% }
+.segmented button { flex: 1 }
+
+/* A tiny cattle grid, seen from above. */
+.bars { width: 18px; height: 13px; background-image: linear-gradient(to right, currentColor 2px, transparent 2px) }

@@ -1,12 +1,31 @@
+import widgets/tabs
 import ./controls { Controls }
+import ./road { Road }
+import ./session
 
 view Page() {
   <div class="page">
     <header class="masthead">
       <h1>"Bottles Over the Cattle Grid"</h1>
+      <RoadTabs/>
     </header>
-    <main class="board">
-      <div class="column"><Controls/></div>
+    <main>
+      <tabs.Panel id="roads" class="board">
+        <div class="column"><Controls/></div>
+      </tabs.Panel>
     </main>
   </div>
+}
+
+view RoadTabs() {
+  <tabs.Tabs
+    id="roads"
+    class="roads"
+    aria-label="Roads"
+    items={Road.all}
+    selected={session.road}
+    on.select={session.go_to(value)}
+  >
+    view label(road) { <span>{road.title}</span> }
+  </tabs.Tabs>
 }

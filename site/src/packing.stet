@@ -40,7 +40,7 @@ pub fn pack(road: Road, seed: Seed) -> List<Level> {
   claim road.allows(result)
   claim is_distinguishable(road, result)
 
-  var rng = random.new(seed)
+  var rng = random.stream(seed, Int(road))
   loop {
     crate = List<Level>.filled_by(road.slots, _ => 1 + rng.below(road.levels))
     if crate.any(level => level != crate[0]) and not has_twin(road, crate) { return crate }

@@ -1,16 +1,31 @@
 // The game that's being played, and the settings for its next crossing.
+import storage
 import ./game { Game }
-import ./packing { Seed }
+import ./packing { Seed, pack }
+import ./progress { Progress }
+import ./road { Road }
 import ./shaking { Crossing, Spacing, Speed }
 
-pub var game = Game(:dairy, new_seed())
-pub live road = @game.road
+var first_seed = new_seed()
+live saved = storage.slot("progress", Progress { game: Game(:dairy, @first_seed) })
 
-// The crossing that the controls are set to.
-pub var chosen = Crossing { speed: 90, spacing: :close }
+pub live game = @saved.value.game
+pub live road = @game.road
+pub live seed = @game.seed
+pub live crate = pack(@road, @seed)
+
+var settings = Crossing { speed: 90, spacing: :close }
+
+// The crossing that the controls are set to. The settings may be from a faster road.
+pub live chosen = Crossing { ..@settings, speed: min(@settings.speed, @road.top_speed) }
 
 fn new_seed() -> Seed { Random.below(1_000_000) }
 
-pub fn set_speed(speed: Speed) { @chosen.speed = speed }
+pub fn set_speed(speed: Speed) { @settings.speed = speed }
 
-pub fn set_spacing(spacing: Spacing) { @chosen.spacing = spacing }
+pub fn set_spacing(spacing: Spacing) { @settings.spacing = spacing }
+
+pub fn go_to(road: Road) {
+  fresh = new_seed()
+  @saved.change(it => it.go_to(road, fresh))
+}

@@ -1,5 +1,6 @@
 import widgets/tabs
 import ./controls { Controls }
+import ./logbook { Logbook }
 import ./road { Road }
 import ./session
 
@@ -12,6 +13,7 @@ view Page() {
     <main>
       <tabs.Panel id="roads" class="board">
         <div class="column"><Controls/></div>
+        <div class="column"><Logbook/></div>
       </tabs.Panel>
     </main>
   </div>

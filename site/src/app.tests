@@ -1,5 +1,5 @@
 import test_tabs { css, open_tab }
-import ./helpers { open_with }
+import ./helpers { go_to, open_with }
 
 with test_tabs
 
@@ -8,7 +8,7 @@ const selected_road = `[role=tab][aria-selected=true] span:first-child`
 test "each road has its own levels, and the chosen road is remembered" {
   tab = open_with(:dairy, [2, 1, 3])
   expect tab.count(css(".hump")) == 3
-  tab.click(css("[role=tab]", showing: "Night Run"))
+  go_to(tab, "Night Run")
   tab.reload()
   expect tab.texts(css(selected_road)) == ["Night Run"]
   expect tab.count(css(".hump")) == 5
@@ -16,11 +16,11 @@ test "each road has its own levels, and the chosen road is remembered" {
 
 test "a speed that's too high for the next road comes down to its limit" {
   tab = open_tab("/")
-  tab.click(css("[role=tab]", showing: "Night Run"))
+  go_to(tab, "Night Run")
   tab.type("Speed", "480")
-  tab.click(css("[role=tab]", showing: "Dairy Lane"))
+  go_to(tab, "Dairy Lane")
   expect tab.texts(css("#speed")) == ["3.0 m/s"] and tab.value("Speed") == "300"
-  tab.click(css("[role=tab]", showing: "Night Run"))
+  go_to(tab, "Night Run")
   expect tab.texts(css("#speed")) == ["4.8 m/s"] and tab.value("Speed") == "480"
 }
 
@@ -34,6 +34,6 @@ test "the page starts afresh if what's saved is damaged" {
 test "the page can be played when nothing can be saved" {
   tab = open_tab("/")
   tab.set_storage_full(true)
-  tab.click(css("[role=tab]", showing: "Night Run"))
+  go_to(tab, "Night Run")
   expect tab.texts(css(selected_road)) == ["Night Run"]
 }

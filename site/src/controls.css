@@ -8,3 +8,7 @@
 
 /* A tiny cattle grid, seen from above. */
 .bars { width: 18px; height: 13px; background-image: linear-gradient(to right, currentColor 2px, transparent 2px) }
+
+.actions { display: flex; flex-wrap: wrap; gap: 0.5rem }
+.actions button { flex: 1 1 auto; min-height: 2.625rem }
+.actions .drive { flex: 4 1 12rem; font-size: 1rem }

@@ -1,5 +1,7 @@
 // Where the player sets up the next crossing.
+import icons { Icon }
 import ./dial { Dial }
+import ./driving
 import ./road { lowest_speed, speed_step }
 import ./session
 import ./shaking { Spacing }
@@ -19,7 +21,7 @@ fn forecast_text() -> Text {
 }
 
 pub view Controls() {
-  <form class="panel" aria-label="Next crossing" on.submit={}>
+  <form class="panel" aria-label="Next crossing" on.submit={driving.cross(session.chosen)}>
     <header class="panel-head">
       <h2>"Next crossing"</h2>
       <p id="forecast" aria-live="polite">{@forecast}</p>
@@ -28,6 +30,9 @@ pub view Controls() {
     <div class="settings">
       <SpeedSlider/>
       <SpacingButtons/>
+    </div>
+    <div class="actions">
+      <button class="primary drive"><Icon name={icons.truck}/>"Drive over the grid"</button>
     </div>
   </form>
 }

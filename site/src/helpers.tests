@@ -1,5 +1,5 @@
 import json
-import test_tabs { BrowserTab, open_blank_tab }
+import test_tabs { BrowserTab, css, open_blank_tab, wait }
 import ./game { Game }
 import ./packing { pack }
 import ./progress { Progress }
@@ -16,3 +16,24 @@ pub fn open_with(road: Road, crate: [Level]) -> BrowserTab {
   tab.visit("/")
   tab
 }
+
+pub fn set_off(tab: BrowserTab, speed: Int, spacing: Str) {
+  tab.type("Speed", "{speed}")
+  tab.click(spacing)
+  tab.click("Drive over the grid")
+}
+
+// Makes a crossing, and waits for the truck to stop.
+pub fn drive(tab: BrowserTab, speed: Int, spacing: Str) {
+  set_off(tab, speed, spacing)
+  wait(6s)
+}
+
+// Each lane of a crossing's trace, as its name and its count.
+pub fn lanes(tab: BrowserTab, card: Str) -> List<Text> {
+  tab.texts(css("[aria-label='{card}'] li"))
+}
+
+pub fn tally(tab: BrowserTab) -> Text { tab.texts(css("#tally")).join("") }
+
+pub fn go_to(tab: BrowserTab, road: Str) { tab.click(css("[role=tab]", showing: road)) }

@@ -29,3 +29,5 @@ pub fn go_to(road: Road) {
   fresh = new_seed()
   @saved.change(it => it.go_to(road, fresh))
 }
+
+pub fn note_crossing(crossing: Crossing) { @saved.change(it => it.game.cross(crossing)) }

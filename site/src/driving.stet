@@ -1,0 +1,51 @@
+// The truck's runs over the grid.
+import ./crate { listen }
+import ./motion
+import ./score { Strike, compose }
+import ./session
+import ./shaking { Crossing }
+
+// `is_new` means that the player hadn't heard this crossing before.
+pub data Run { crossing: Crossing, strikes: List<Strike>, is_new: Bool }
+
+// The run that's under way, and its time in seconds from the first bar.
+pub var present: Run? = none
+pub var time = 0.0
+
+// The crossings that have been heard to the end. A run is saved as it starts, so that a reload
+// can't take it back, but nothing should tell its result early.
+pub live finished = session.game.heard.filter(crossing => not is_first_hearing(crossing))
+
+fn is_first_hearing(crossing: Crossing) -> Bool {
+  @present is some(run) and run.is_new and run.crossing == crossing
+}
+
+pub fn cross(crossing: Crossing) {
+  is_new = not session.game.heard.has(crossing)
+  session.note_crossing(crossing)
+  strikes = compose(session.road, crossing, listen(session.crate, crossing))
+  drive(Run { crossing, strikes, is_new })
+}
+
+// The picture goes by the clock and not by frames, so a hidden tab doesn't fall behind its sound.
+action drive(run: Run) {
+  restart if running
+
+  @present = run
+  @time = -motion.run_up_seconds
+  started = await Window.next_frame()
+  while @time < motion.end_time(session.road) {
+    now = await Window.next_frame()
+    @time = (now - started) / 1000.0 - motion.run_up_seconds
+  }
+
+  @present = none
+}
+
+// A run belongs to one crate, which this tab or another may swap at any moment.
+task stop_for_new_crate {
+  restart on session.road, session.seed
+
+  drive.stop()
+  @present = none
+}

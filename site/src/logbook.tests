@@ -1,0 +1,70 @@
+import test_tabs { css, open_tab, wait }
+import ./helpers { drive, go_to, lanes, open_with, set_off, tally }
+
+with test_tabs
+
+test "each crossing leaves a trace, and narrows down the arrangements" {
+  tab = open_with(:dairy, [2, 1, 3])
+  expect tally(tab) == "0 crossings, par 3 · 18 arrangements fit"
+  drive(tab, 90, "Close")
+  expect tally(tab) == "1 crossing, par 3 · 2 arrangements fit"
+  drive(tab, 240, "Medium")
+  expect tally(tab) == "2 crossings, par 3 · only one arrangement fits"
+  expect tab.texts(css(".entry header")) == ["No. 2 2.4 m/s, 15 cm", "No. 1 0.9 m/s, 10 cm"]
+  expect lanes(tab, "Crossing 1") == ["Level 1 1 bottle", "Level 2 1 bottle", "Clinks 1 pair"]
+  expect lanes(tab, "Crossing 2") == ["Level 2 1 bottle", "Level 3 1 bottle", "Clinks none"]
+}
+
+test "a lane has a spike for each bottle or clink, at the time that it sounds" {
+  tab = open_with(:dairy, [3, 3, 1])
+  drive(tab, 150, "Close")
+  expect lanes(tab, "Crossing 1") == ["Level 2 none", "Level 3 2 bottles", "Clinks 1 pair"]
+  expect tab.attribute(css(".lanes .level-2 path"), "d") == "M 0 0 H 200"
+  expect (tab.attribute(css(".lanes .level-3 path"), "d") else "").bytes.count(it => it == 'z') == 2
+
+  // The clink comes on the fourth of seven beats.
+  expect tab.attribute(css(".clinks path"), "d")
+    == "M 0 0 H 200 M 114.3 -11 l 2.5 11 l -2.5 11 l -1 -11 z"
+}
+
+test "nothing is told before it's heard" {
+  tab = open_with(:dairy, [2, 1, 3])
+  set_off(tab, 90, "Close")
+  wait(1100ms)
+  expect lanes(tab, "Crossing 1") == ["Level 1 1 bottle", "Level 2 …", "Clinks …"]
+  expect tally(tab) == "1 crossing, par 3 · 18 arrangements fit"
+}
+
+test "a replay draws the trace again, and costs nothing" {
+  tab = open_with(:dairy, [2, 1, 3])
+  drive(tab, 90, "Close")
+  drive(tab, 90, "Close")
+  tab.click("Replay crossing 1")
+  expect lanes(tab, "Crossing 1") == ["Level 1 …", "Level 2 …", "Clinks …"]
+  expect tally(tab) == "1 crossing, par 3 · 2 arrangements fit"
+}
+
+test "a crossing that's cut short still leaves its whole trace" {
+  tab = open_with(:dairy, [2, 1, 3])
+  set_off(tab, 90, "Close")
+  match each("another crossing", "a reload", "another road") {
+    "another crossing" => set_off(tab, 180, "Close")
+    "a reload" => tab.reload()
+    else => {
+      go_to(tab, "Moor Road")
+      expect tally(tab) == "0 crossings, par 5 · 544 arrangements fit"
+      go_to(tab, "Dairy Lane")
+    }
+  }
+
+  expect lanes(tab, "Crossing 1") == ["Level 1 1 bottle", "Level 2 1 bottle", "Clinks 1 pair"]
+}
+
+test "two tabs that drive at once share one logbook" {
+  first = open_with(:dairy, [2, 1, 3])
+  second = open_tab("/")
+  set_off(first, 90, "Close")
+  drive(second, 150, "Close")
+  expect tally(first) == "2 crossings, par 3 · only one arrangement fits"
+  expect tally(second) == tally(first)
+}

@@ -1,14 +1,19 @@
+import icons { Icon }
 import widgets/tabs
 import ./controls { Controls }
 import ./logbook { Logbook }
 import ./road { Road }
 import ./session
+import ./speaker { Speaker, WebAudio }
+
+with Speaker = WebAudio {}
 
 view Page() {
   <div class="page">
     <header class="masthead">
       <h1>"Bottles Over the Cattle Grid"</h1>
       <RoadTabs/>
+      <div class="tools"><MuteButton/></div>
     </header>
     <main>
       <tabs.Panel id="roads" class="board">
@@ -30,4 +35,15 @@ view RoadTabs() {
   >
     view label(road) { <span>{road.title}</span> }
   </tabs.Tabs>
+}
+
+view MuteButton() {
+  <button
+    class="ghost icon"
+    aria-label="Mute"
+    aria-pressed={speaker.is_muted}
+    on.click={speaker.toggle_mute()}
+  >
+    <Icon name={if speaker.is_muted { icons.volume_x } else { icons.volume_2 }}/>
+  </button>
 }

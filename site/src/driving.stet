@@ -4,6 +4,7 @@ import ./motion
 import ./score { Strike, compose }
 import ./session
 import ./shaking { Crossing }
+import ./speaker { Speaker }
 
 // `is_new` means that the player hadn't heard this crossing before.
 pub data Run { crossing: Crossing, strikes: List<Strike>, is_new: Bool }
@@ -33,6 +34,8 @@ action drive(run: Run) {
 
   @present = run
   @time = -motion.run_up_seconds
+  Speaker.hush()
+  speaker.play(run.strikes, delay: motion.run_up_seconds)
   started = await Window.next_frame()
   while @time < motion.end_time(session.road) {
     now = await Window.next_frame()
@@ -47,5 +50,6 @@ task stop_for_new_crate {
   restart on session.road, session.seed
 
   drive.stop()
+  Speaker.hush()
   @present = none
 }

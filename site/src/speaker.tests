@@ -1,0 +1,55 @@
+import test_tabs
+import ./helpers { drive, go_to, lanes, open_with, set_off }
+
+type FakeSpeaker {}
+
+FakeSpeaker is Speaker {
+  fn play(self, _strikes: [Strike], _delay: F64) {}
+
+  fn hush(self) {}
+}
+
+// The notes and clinks of each sound that has been played.
+fn sounds() -> List<Text> {
+  Speaker.play.calls.map(call => {
+    var heard = ""
+    for strike in call.args.strikes {
+      if strike.voice is :start(level) { heard.add("{level}") }
+      if strike.voice == :clink { heard.add("!") }
+    }
+
+    heard
+  })
+}
+
+test "a crossing plays its bottles from the lowest, whatever their order"
+    with test_tabs, Speaker = FakeSpeaker {} {
+  tab = open_with(:dairy, [3, 2, 3])
+  drive(tab, 150, "Close")
+  expect sounds() == ["233!!"]
+  expect Speaker.play.calls[0].args.delay == 0.5
+}
+
+test "a muted page stays silent after a reload, until it's unmuted"
+    with test_tabs, Speaker = FakeSpeaker {} {
+  tab = open_with(:dairy, [3, 2, 3])
+  tab.click("Mute")
+  tab.reload()
+  drive(tab, 150, "Close")
+  expect sounds().is_empty()
+  tab.click("Mute")
+  drive(tab, 120, "Close")
+  expect sounds() == ["2"]
+}
+
+test "whatever cuts a crossing short cuts its sound" with test_tabs, Speaker = FakeSpeaker {} {
+  tab = open_with(:dairy, [3, 2, 3])
+  set_off(tab, 150, "Close")
+  before = Speaker.hush.calls.size
+  match each("Mute", "Drive over the grid", "Moor Road") {
+    "Moor Road" => go_to(tab, "Moor Road")
+    button => tab.click(button)
+  }
+
+  expect Speaker.hush.calls.size == before + 1
+}

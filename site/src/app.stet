@@ -3,6 +3,7 @@ import widgets/tabs
 import ./controls { Controls }
 import ./logbook { Logbook }
 import ./road { Road }
+import ./scene { Scene }
 import ./session
 import ./speaker { Speaker, WebAudio }
 
@@ -17,7 +18,7 @@ view Page() {
     </header>
     <main>
       <tabs.Panel id="roads" class="board">
-        <div class="column"><Controls/></div>
+        <div class="column"><Scene/><Controls/></div>
         <div class="column"><Logbook/></div>
       </tabs.Panel>
     </main>

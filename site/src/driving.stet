@@ -13,6 +13,15 @@ pub data Run { crossing: Crossing, strikes: List<Strike>, is_new: Bool }
 pub var present: Run? = none
 pub var time = 0.0
 
+// How far the truck has gone on this run, and on all those before it.
+pub live distance = if @present is some(run) {
+  motion.distance(session.road, run.crossing, @time)
+} else {
+  0.0
+}
+
+pub var earlier_distance = 0.0
+
 // The crossings that have been heard to the end. A run is saved as it starts, so that a reload
 // can't take it back, but nothing should tell its result early.
 pub live finished = session.game.heard.filter(crossing => not is_first_hearing(crossing))
@@ -32,6 +41,7 @@ pub fn cross(crossing: Crossing) {
 action drive(run: Run) {
   restart if running
 
+  park()
   @present = run
   @time = -motion.run_up_seconds
   Speaker.hush()
@@ -42,6 +52,11 @@ action drive(run: Run) {
     @time = (now - started) / 1000.0 - motion.run_up_seconds
   }
 
+  park()
+}
+
+fn park() {
+  @earlier_distance += @distance
   @present = none
 }
 
@@ -51,5 +66,5 @@ task stop_for_new_crate {
 
   drive.stop()
   Speaker.hush()
-  @present = none
+  park()
 }

@@ -5,6 +5,7 @@
 .cards:empty { display: none }
 
 .entry { display: flex; flex-direction: column; padding: 0.125rem 0.625rem 0.5rem; border: 1px solid var(--rule); border-radius: 10px }
+.entry:first-child { --lane-height: 2rem; grid-column: 1 / -1 }
 .entry.playing { border-color: var(--primary); box-shadow: 0 0 0 1px var(--primary) }
 .entry header { display: flex; align-items: center; gap: 0.5rem; min-height: 2rem }
 .entry h3 { margin: 0; font-size: 0.875rem }

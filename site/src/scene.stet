@@ -1,0 +1,51 @@
+// The picture of the truck, the grid and the country around them.
+import ./driving
+import ./landscape { CattleGrid, Landscape }
+import ./motion
+import ./session
+import ./truck { Truck, front_wheel_x }
+
+const grid_x = front_wheel_x + motion.run_up
+
+live crossing = driving.present?.crossing else session.chosen
+
+live judder = if driving.present is none {
+  0.0
+} else {
+  motion.judder(session.road, @crossing, driving.time)
+}
+
+pub view Scene() {
+  live traveled = driving.earlier_distance + driving.distance
+
+  <div class="scene road-{session.road.name}">
+    <svg
+      viewBox="0 0 {landscape.width} {landscape.height}"
+      preserveAspectRatio="xMidYMid slice"
+      role="img"
+      aria-label="A truck with a covered crate"
+    >
+      <Landscape traveled={@traveled}/>
+      <Grids/>
+      <Truck
+        traveled={@traveled}
+        bounce={@judder * F64(@crossing.spacing.centimeters) / 10.0}
+      ></Truck>
+    </svg>
+  </div>
+}
+
+// A run ends in front of the next grid, just as far from it as the run began from this one.
+view Grids() {
+  live x = grid_x - driving.distance
+  live length = motion.grid_length(session.road, @crossing)
+
+  <CattleGrid x={@x} length={@length} spacing={@crossing.spacing}/>
+  if driving.present is not none {
+    <CattleGrid
+      x={@x + motion.run_length(session.road, @crossing)}
+      length={@length}
+      spacing={session.chosen.spacing}
+    />
+  }
+}

@@ -1,0 +1,16 @@
+import test_tabs { css, wait }
+import ./helpers { open_with, set_off }
+
+with test_tabs
+
+test "the grid has the chosen spacing, and a run ends in front of the next one" {
+  tab = open_with(:dairy, [2, 1, 3])
+  expect tab.attribute(css(".grid .bars"), "stroke-dasharray") == "0 22"
+  expect tab.attribute(css(".grid"), "transform") == "translate(655 325)"
+  set_off(tab, 120, "Wide")
+  wait(1s)
+  expect tab.count(css(".grid")) == 2
+  wait(3s)
+  expect tab.attribute(css(".grid .bars"), "stroke-dasharray") == "0 44"
+  expect tab.attribute(css(".grid"), "transform") == "translate(655 325)"
+}

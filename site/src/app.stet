@@ -1,6 +1,7 @@
 import icons { Icon }
 import widgets/tabs
 import ./controls { Controls }
+import ./guess { Guess }
 import ./logbook { Logbook }
 import ./road { Road }
 import ./scene { Scene }
@@ -19,7 +20,7 @@ view Page() {
     <main>
       <tabs.Panel id="roads" class="board">
         <div class="column"><Scene/><Controls/></div>
-        <div class="column"><Logbook/></div>
+        <div class="column"><Guess/><Logbook/></div>
       </tabs.Panel>
     </main>
   </div>

@@ -37,3 +37,7 @@ pub fn lanes(tab: BrowserTab, card: Str) -> List<Text> {
 pub fn tally(tab: BrowserTab) -> Text { tab.texts(css("#tally")).join("") }
 
 pub fn go_to(tab: BrowserTab, road: Str) { tab.click(css("[role=tab]", showing: road)) }
+
+pub fn fill_in(tab: BrowserTab, guess: [Level]) {
+  for slot, level in guess { tab.click("Bottle {slot + 1}, level {level}") }
+}

@@ -4,7 +4,7 @@ import ./game { Game }
 import ./packing { Seed, pack }
 import ./progress { Progress }
 import ./road { Road }
-import ./shaking { Crossing, Spacing, Speed }
+import ./shaking { Crossing, Level, Spacing, Speed }
 
 var first_seed = new_seed()
 live saved = storage.slot("progress", Progress { game: Game(:dairy, @first_seed) })
@@ -31,3 +31,7 @@ pub fn go_to(road: Road) {
 }
 
 pub fn note_crossing(crossing: Crossing) { @saved.change(it => it.game.cross(crossing)) }
+
+pub fn fill(id: Int, level: Level) { @saved.change(it => it.game.fill(id, level)) }
+
+pub fn move_bottle(from: Size, to: Size) { @saved.change(it => it.game.move_bottle(from, to)) }

@@ -1,0 +1,63 @@
+// The player's own crate, which they fill to match the one under the cloth.
+import extra/sortable { Sortable }
+import ./bottle { Bottle }
+import ./game { GuessBottle }
+import ./session
+import ./shaking { Level }
+import ./speaker
+import ./synth
+
+pub view Guess() {
+  <section class="panel" aria-label="Your guess">
+    <header class="panel-head">
+      <h2>"Your guess"</h2>
+      <p>"Pick each level. A mirror image counts."</p>
+    </header>
+    <Sortable
+      class="shelf"
+      items={session.game.bottles}
+      id={bottle => bottle.id}
+      name={bottle => name_of(bottle)}
+      label="Bottles"
+      flow={:across}
+      by_handle_only
+      on.move={session.move_bottle(value.from.index, value.to.index)}
+    >
+      view row(bottle) { <LevelPicker bottle={bottle}/> }
+    </Sortable>
+  </section>
+}
+
+// Bottles are named by where they stand now.
+fn name_of(bottle: GuessBottle) -> Text {
+  slot = session.game.bottles.find_where(other => other.id == bottle.id) else 0
+  "Bottle {slot + 1}"
+}
+
+fn fill(bottle: GuessBottle, level: Level) {
+  session.fill(bottle.id, level)
+  speaker.play(synth.melody([level]))
+}
+
+// The marks on the bottle's side are radio buttons.
+view LevelPicker(bottle: GuessBottle) {
+  <div class="picker">
+    <svg viewBox="0 0 40 124" aria-hidden="true">
+      <Bottle road={session.road} level={bottle.level}/>
+    </svg>
+    <div class="marks" role="radiogroup" aria-label={name_of(bottle)}>
+      for level in session.road.all_levels() {
+        <label class="mark level-{level}" class.under={level <= (bottle.level else 0)}>
+          <input
+            type="radio"
+            name="bottle-{bottle.id}"
+            aria-label="{name_of(bottle)}, level {level}"
+            checked={bottle.level == level}
+            on.change={fill(bottle, level)}
+          />
+          <span aria-hidden="true">{level}</span>
+        </label>
+      }
+    </div>
+  </div>
+}

@@ -1,4 +1,5 @@
 // The picture of the truck, the grid and the country around them.
+import ./cargo { Cargo }
 import ./driving
 import ./landscape { CattleGrid, Landscape }
 import ./motion
@@ -27,10 +28,15 @@ pub view Scene() {
     >
       <Landscape traveled={@traveled}/>
       <Grids/>
-      <Truck
-        traveled={@traveled}
-        bounce={@judder * F64(@crossing.spacing.centimeters) / 10.0}
-      ></Truck>
+      <Truck traveled={@traveled} bounce={@judder * F64(@crossing.spacing.centimeters) / 10.0}>
+        <Cargo
+          road={session.road}
+          bottles={none}
+          run={driving.present}
+          time={driving.time}
+          judder={@judder}
+        />
+      </Truck>
     </svg>
   </div>
 }

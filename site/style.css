@@ -23,6 +23,7 @@ html, body { background: var(--paper) }
 
 .panel {
   display: grid;
+  grid-template-columns: minmax(0, 1fr);
   gap: 0.75rem;
   padding: 1rem 1.125rem;
   border: 1px solid var(--rule);

@@ -35,8 +35,15 @@ view RoadTabs() {
     selected={session.road}
     on.select={session.go_to(value)}
   >
-    view label(road) { <span>{road.title}</span> }
+    view label(road) { <RoadLabel road={road}/> }
   </tabs.Tabs>
+}
+
+// A phone has room only for the first word of a road's name.
+view RoadLabel(road: Road) {
+  (first, rest) = road.title.cut(' ')
+
+  <span class="road-name">{first}<span class="wide-only">" {rest else ""}"</span></span>
 }
 
 view MuteButton() {

@@ -3,7 +3,7 @@ import ./helpers { go_to, open_with }
 
 with test_tabs
 
-const selected_road = `[role=tab][aria-selected=true] span:first-child`
+const selected_road = `[role=tab][aria-selected=true] .road-name`
 
 test "each road has its own levels, and the chosen road is remembered" {
   tab = open_with(:dairy, [2, 1, 3])

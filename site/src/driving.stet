@@ -7,10 +7,14 @@ import ./shaking { Crossing }
 import ./speaker { Speaker }
 
 // `is_new` means that the player hadn't heard this crossing before.
-pub data Run { crossing: Crossing, strikes: List<Strike>, is_new: Bool }
+pub data Run { crossing: Crossing, strikes: List<Strike>, is_new: Bool = false }
 
-// The run that's under way, and its time in seconds from the first bar.
-pub var present: Run? = none
+// The last run with this crate. It's also the present one, until the truck stops.
+pub var latest: Run? = none
+var is_moving = false
+pub live present = if @is_moving { @latest } else { none }
+
+// The present run's time, in seconds from the first bar.
 pub var time = 0.0
 
 // How far the truck has gone on this run, and on all those before it.
@@ -33,8 +37,11 @@ fn is_first_hearing(crossing: Crossing) -> Bool {
 pub fn cross(crossing: Crossing) {
   is_new = not session.game.heard.has(crossing)
   session.note_crossing(crossing)
-  strikes = compose(session.road, crossing, listen(session.crate, crossing))
-  drive(Run { crossing, strikes, is_new })
+  drive(Run { ..crate_run(crossing), is_new })
+}
+
+pub fn crate_run(crossing: Crossing) -> Run {
+  Run { crossing, strikes: compose(session.road, crossing, listen(session.crate, crossing)) }
 }
 
 // The picture goes by the clock and not by frames, so a hidden tab doesn't fall behind its sound.
@@ -42,7 +49,8 @@ action drive(run: Run) {
   restart if running
 
   park()
-  @present = run
+  @latest = run
+  @is_moving = true
   @time = -motion.run_up_seconds
   Speaker.hush()
   speaker.play(run.strikes, delay: motion.run_up_seconds)
@@ -57,7 +65,7 @@ action drive(run: Run) {
 
 fn park() {
   @earlier_distance += @distance
-  @present = none
+  @is_moving = false
 }
 
 // A run belongs to one crate, which this tab or another may swap at any moment.
@@ -67,4 +75,5 @@ task stop_for_new_crate {
   drive.stop()
   Speaker.hush()
   park()
+  @latest = none
 }

@@ -1,5 +1,5 @@
 .picker { --glass: light-dark(#f2faf7, #39403f); --glass-edge: light-dark(#52706b, #9db8b3); position: relative; width: 100% }
-.picker svg { display: block; width: 100% }
+.picker svg { display: block; width: 100%; height: 11.5rem }
 
 /* The marks cover the bottle from its base to its shoulder. */
 .marks { position: absolute; inset: 33.9% 5% 1.6%; display: flex; flex-direction: column-reverse }

@@ -42,7 +42,7 @@ fn fill(bottle: GuessBottle, level: Level) {
 // The marks on the bottle's side are radio buttons.
 view LevelPicker(bottle: GuessBottle) {
   <div class="picker">
-    <svg viewBox="0 0 40 124" aria-hidden="true">
+    <svg viewBox="0 0 40 124" preserveAspectRatio="none" aria-hidden="true">
       <Bottle road={session.road} level={bottle.level}/>
     </svg>
     <div class="marks" role="radiogroup" aria-label={name_of(bottle)}>

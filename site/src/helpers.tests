@@ -10,9 +10,13 @@ import ./shaking { Level }
 pub fn open_with(road: Road, crate: [Level]) -> BrowserTab {
   var seed = 0
   while pack(road, seed) != crate { seed += 1 }
+  open_game(Game(road, seed))
+}
+
+pub fn open_game(game: Game) -> BrowserTab {
   tab = open_blank_tab()
   tab.set_frame_rate(10)
-  tab.store(:local, "progress", json.encode(Progress { game: Game(road, seed) }))
+  tab.store(:local, "progress", json.encode(Progress { game }))
   tab.visit("/")
   tab
 }
@@ -33,6 +37,9 @@ pub fn drive(tab: BrowserTab, speed: Int, spacing: Str) {
 pub fn lanes(tab: BrowserTab, card: Str) -> List<Text> {
   tab.texts(css("[aria-label='{card}'] li"))
 }
+
+// The ledger's rows, from the newest.
+pub fn rows(tab: BrowserTab) -> List<Text> { tab.texts(css(".ledger tbody tr")) }
 
 pub fn tally(tab: BrowserTab) -> Text { tab.texts(css("#tally")).join("") }
 

@@ -1,16 +1,19 @@
-// The traces of the crossings so far, with the newest first.
-import icons { Icon }
-import ./crate { listen }
+// The trace of the latest run, and what every crossing so far has told.
 import ./deduction
-import ./driving
-import ./score { compose }
+import ./driving { Run }
+import ./ledger { Ledger }
 import ./session
-import ./shaking { Crossing }
 import ./trace { Trace }
 import ./words
 
 live possible = deduction.count_possible(session.road, session.crate, driving.finished)
 live heard = session.game.heard
+
+live shown = if driving.latest is none {
+  @heard.last().map(it => driving.crate_run(it))
+} else {
+  driving.latest
+}
 
 pub view Logbook() {
   <section class="panel logbook" aria-label="Traces">
@@ -27,12 +30,8 @@ pub view Logbook() {
         </b>
       </p>
     </header>
-    if @heard.is_empty() { <Instructions/> }
-    <div class="cards">
-      for index, crossing in reverse @heard key index {
-        <Entry number={index + 1} crossing={crossing}/>
-      }
-    </div>
+    if @shown is some(run) { <RunTrace run={run}/> } else { <Instructions/> }
+    if not @heard.is_empty() { <Ledger/> }
   </section>
 }
 
@@ -49,29 +48,19 @@ view Instructions() {
   </div>
 }
 
-view Entry(number: Int, crossing: Crossing) {
-  live strikes = compose(session.road, crossing, listen(session.crate, crossing))
-  live is_playing = driving.present?.crossing == crossing
+view RunTrace(run: Run) {
+  live title = if @heard.find(run.crossing) is some(index) { "Crossing {index + 1}" } else { "" }
 
-  <article class="entry" class.playing={@is_playing} aria-label="Crossing {number}">
+  <article class="run" aria-label={@title}>
     <header>
-      <h3>"No. {number}"</h3>
-      <span class="settings">
-        "{words.speed(crossing.speed)}, {crossing.spacing.centimeters} cm"
-      </span>
-      <button
-        class="ghost icon small"
-        aria-label="Replay crossing {number}"
-        on.click={driving.cross(crossing)}
-      >
-        <Icon name={icons.play}/>
-      </button>
+      <h3>{@title}</h3>
+      <span class="settings">"{words.settings(run.crossing)}, {words.rate(run.crossing)}"</span>
     </header>
     <Trace
       road={session.road}
-      crossing={crossing}
-      strikes={@strikes}
-      until={if @is_playing { driving.time } else { none }}
+      crossing={run.crossing}
+      strikes={run.strikes}
+      until={if driving.present is none { none } else { driving.time }}
     />
   </article>
 }

@@ -1,5 +1,5 @@
 import test_tabs { css, open_tab, wait }
-import ./helpers { drive, go_to, lanes, open_with, set_off, tally }
+import ./helpers { drive, go_to, lanes, open_with, rows, set_off, tally }
 
 with test_tabs
 
@@ -8,10 +8,10 @@ test "each crossing leaves a trace, and narrows down the arrangements" {
   expect tally(tab) == "0 crossings, par 3 · 18 arrangements fit"
   drive(tab, 90, "Close")
   expect tally(tab) == "1 crossing, par 3 · 2 arrangements fit"
+  expect lanes(tab, "Crossing 1") == ["Level 1 1 bottle", "Level 2 1 bottle", "Clinks 1 pair"]
   drive(tab, 240, "Medium")
   expect tally(tab) == "2 crossings, par 3 · only one arrangement fits"
-  expect tab.texts(css(".entry header")) == ["No. 2 2.4 m/s, 15 cm", "No. 1 0.9 m/s, 10 cm"]
-  expect lanes(tab, "Crossing 1") == ["Level 1 1 bottle", "Level 2 1 bottle", "Clinks 1 pair"]
+  expect rows(tab) == ["2 2.4 m/s, 15 cm · ×1 ×1 0", "1 0.9 m/s, 10 cm ×1 ×1 · 1"]
   expect lanes(tab, "Crossing 2") == ["Level 2 1 bottle", "Level 3 1 bottle", "Clinks none"]
 }
 
@@ -32,6 +32,7 @@ test "nothing is told before it's heard" {
   set_off(tab, 90, "Close")
   wait(1100ms)
   expect lanes(tab, "Crossing 1") == ["Level 1 1 bottle", "Level 2 …", "Clinks …"]
+  expect rows(tab) == ["1 0.9 m/s, 10 cm … … · …"]
   expect tally(tab) == "1 crossing, par 3 · 18 arrangements fit"
 }
 
@@ -57,6 +58,9 @@ test "a crossing that's cut short still leaves its whole trace" {
     }
   }
 
+  expect rows(tab).last() == "1 0.9 m/s, 10 cm ×1 ×1 · 1"
+  tab.click("Replay crossing 1")
+  wait(4s)
   expect lanes(tab, "Crossing 1") == ["Level 1 1 bottle", "Level 2 1 bottle", "Clinks 1 pair"]
 }
 

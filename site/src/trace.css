@@ -6,7 +6,7 @@ li:last-child .name { color: var(--sheet) }
 .count { font-weight: 700; text-align: end; white-space: nowrap }
 .count.zero { color: var(--muted-foreground); font-weight: 400 }
 
-.strip { position: relative; height: var(--lane-height, 1.5rem); background: linear-gradient(to right, color-mix(in srgb, var(--rule) 50%, transparent) 1px, transparent 1px) 0 0 / 12.5% }
+.strip { position: relative; height: 1.625rem; background: linear-gradient(to right, color-mix(in srgb, var(--rule) 50%, transparent) 1px, transparent 1px) 0 0 / 12.5% }
 svg { display: block; width: 100%; height: 100% }
 
 path {

@@ -5,6 +5,10 @@ fn tenths(count: Int) -> Text { "{count / 10}.{count % 10}" }
 
 pub fn speed(speed: Speed) -> Text { "{tenths(speed / 10)} m/s" }
 
+pub fn settings(crossing: Crossing) -> Text {
+  "{speed(crossing.speed)}, {crossing.spacing.centimeters} cm"
+}
+
 pub fn rate(crossing: Crossing) -> Text {
   rate = crossing.rate()
   number = if rate % 10 == 0 { "{rate / 10}" } else { tenths(rate) }

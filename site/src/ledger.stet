@@ -1,0 +1,84 @@
+// A row for each crossing, so that they can all be compared at a glance.
+import fields
+import icons { Icon }
+import extra/data_table
+import ./crate { listen }
+import ./driving
+import ./session
+import ./shaking { Crossing, Level }
+import ./words
+
+data Entry { number: Int, settings: Text, clinks: Int }
+
+Entry is fields.Fields
+
+live entries = List.filled_by(session.game.heard.size, index => {
+  crossing = session.game.heard[index]
+  Entry {
+    number: index + 1,
+    settings: words.settings(crossing),
+    clinks: listen(session.crate, crossing).clinks,
+  }
+})
+
+// A level's column has that level's number as its field.
+live columns = [
+  data_table.column("number", "No.", sortable: false),
+  data_table.column("settings", "Crossing", sortable: false),
+].list()
+  + session.road.all_levels()
+    .map(level => data_table.column("{level}", "L{level}", has_data: false))
+  + [data_table.column("clinks", "Clinks", sortable: false)]
+
+// No road offers more crossings than this, so the table needs no way to turn its pages.
+const one_page = data_table.Query { page_size: 50 }
+
+pub view Ledger() {
+  live table =
+    data_table.table(@entries.reversed(), entry => "{entry.number}", @columns, query: one_page)
+
+  <data_table.Table class="ledger" table={@table} label="Crossings" cards={false}>
+    view cell(entry, field) { <Cell entry={entry} field={field}/> }
+  </data_table.Table>
+}
+
+view Cell(entry: Entry, field: Str) {
+  crossing = session.game.heard.get(entry.number - 1) else return
+  is_told = driving.finished.has(crossing)
+
+  match field {
+    "number" => <Replay number={entry.number} crossing={crossing}/>
+    "settings" => "{entry.settings}"
+    "clinks" => <b>
+      if is_told { "{entry.clinks}" } else { "…" }
+    </b>
+    else => {
+      level = Level.of(field.to_int() else 0) else panic("every other column is a level's")
+      <Rattles crossing={crossing} level={level} is_told={is_told}/>
+    }
+  }
+}
+
+view Replay(number: Int, crossing: Crossing) {
+  <button
+    class="ghost small replay"
+    aria-label="Replay crossing {number}"
+    on.click={driving.cross(crossing)}
+  >
+    <Icon name={icons.play}/>
+    {number}
+  </button>
+}
+
+// A level that the crossing didn't shake gets no count, which isn't the same as a count of zero.
+view Rattles(crossing: Crossing, level: Level, is_told: Bool) {
+  live count = listen(session.crate, crossing).rattles_at(level)
+
+  if crossing.shakes(level) {
+    <span class="count level-{level}" class.some={is_told and @count > 0}>
+      if is_told { "×{@count}" } else { "…" }
+    </span>
+  } else {
+    <span class="still" role="img" aria-label="not shaken">"·"</span>
+  }
+}

@@ -9,6 +9,7 @@
   --sheet: light-dark(#fffaf0, #2a2521);
   --rule: light-dark(#dfd0b2, #453d35);
   --ink: #2b2118;
+  --good: light-dark(#1c7448, #6fd6a2);
   --gold: light-dark(#b97b00, #f2c14e);
 }
 

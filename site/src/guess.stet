@@ -1,17 +1,51 @@
 // The player's own crate, which they fill to match the one under the cloth.
 import extra/sortable { Sortable }
 import ./bottle { Bottle }
+import ./driving
+import ./fit { fit_of }
 import ./game { GuessBottle }
 import ./session
 import ./shaking { Level }
 import ./speaker
 import ./synth
+import ./words
+
+// The numbers of the crossings that rule the guess out.
+live misfits = misfit_numbers()
+
+fn misfit_numbers() -> List<Text> {
+  guess = session.guess else return []
+  var numbers = List<Text>()
+  for index, crossing in session.game.heard {
+    if driving.finished.has(crossing) and fit_of(guess, session.crate, crossing) != :fits {
+      numbers.push("{index + 1}")
+    }
+  }
+
+  numbers
+}
+
+fn advice() -> Text {
+  empty = session.game.bottles.count(bottle => bottle.level is none)
+  if empty == session.road.slots {
+    return "Pick a level on each bottle. Either way around will do."
+  }
+
+  if empty > 0 {
+    return "{empty.with_noun("bottle is", "bottles are")} still empty."
+  }
+
+  if driving.finished.is_empty() { return "There's no trace to check it against yet." }
+  if @misfits.is_empty() { return "It fits every trace so far." }
+  noun = if @misfits.size == 1 { "crossing" } else { "crossings" }
+  "It doesn't fit {noun} {words.listed(@misfits)}."
+}
 
 pub view Guess() {
   <section class="panel" aria-label="Your guess">
     <header class="panel-head">
       <h2>"Your guess"</h2>
-      <p>"Pick each level. A mirror image counts."</p>
+      <p id="advice" role="status">{advice()}</p>
     </header>
     <Sortable
       class="shelf"

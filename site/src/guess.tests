@@ -1,5 +1,5 @@
 import test_tabs { BrowserTab, css }
-import ./helpers { fill_in, go_to, open_with }
+import ./helpers { drive, fill_in, go_to, open_with, set_off }
 
 with test_tabs
 
@@ -28,4 +28,32 @@ test "a bottle can be moved by its handle, and is then named by its new slot" {
   expect wet_marks(tab) == "112312"
   tab.click("Bottle 1, level 2")
   expect wet_marks(tab) == "1212312"
+}
+
+fn advice_in(tab: BrowserTab) -> Text { tab.texts(css("#advice")).join("") }
+
+test "a whole guess is checked against each trace" {
+  tab = open_with(:dairy, [2, 1, 3])
+  drive(tab, 90, "Close")
+  drive(tab, 150, "Close")
+  fill_in(tab, [1, 3])
+  expect advice_in(tab) == "1 bottle is still empty." and tab.count(css(".fit")) == 0
+  fill_in(tab, [1, 3, 2])
+  expect advice_in(tab) == "It doesn't fit crossings 1 and 2."
+  expect tab.texts(css(".fit")) == ["1 clink", "0 clinks"]
+  fill_in(tab, [1, 2, 2])
+  expect tab.texts(css(".fit")) == ["bottles", "bottles"]
+  fill_in(tab, [1, 2, 3])
+  expect advice_in(tab) == "It doesn't fit crossing 2."
+  expect tab.texts(css(".fit")) == ["1 clink", "fits"]
+  fill_in(tab, [3, 1, 2])
+  expect advice_in(tab) == "It fits every trace so far."
+}
+
+test "a guess isn't checked against a crossing that's still being heard" {
+  tab = open_with(:dairy, [2, 1, 3])
+  fill_in(tab, [3, 3, 3])
+  set_off(tab, 90, "Close")
+  expect advice_in(tab) == "There's no trace to check it against yet."
+  expect tab.count(css(".fit")) == 0
 }

@@ -8,6 +8,8 @@
 .count { background: color-mix(in srgb, var(--level) 25%, transparent) }
 .count.some { background: var(--level); color: var(--ink); font-weight: 700 }
 .still { color: var(--muted-foreground) }
+.fit { display: inline-flex; align-items: center; gap: 0.125rem; color: var(--good); font-weight: 600 }
+.fit.misfit { color: var(--primary-text) }
 
 /* A phone has no room for the speed and the spacing. The trace has them. */
 @media (max-width: 34rem) {

@@ -4,6 +4,7 @@ import icons { Icon }
 import extra/data_table
 import ./crate { listen }
 import ./driving
+import ./fit { fit_of }
 import ./session
 import ./shaking { Crossing, Level }
 import ./words
@@ -28,7 +29,10 @@ live columns = [
 ].list()
   + session.road.all_levels()
     .map(level => data_table.column("{level}", "L{level}", has_data: false))
-  + [data_table.column("clinks", "Clinks", sortable: false)]
+  + [
+    data_table.column("clinks", "Clinks", sortable: false),
+    data_table.column("fit", "Your guess", has_data: false),
+  ]
 
 // No road offers more crossings than this, so the table needs no way to turn its pages.
 const one_page = data_table.Query { page_size: 50 }
@@ -52,6 +56,7 @@ view Cell(entry: Entry, field: Str) {
     "clinks" => <b>
       if is_told { "{entry.clinks}" } else { "…" }
     </b>
+    "fit" => if is_told { <GuessFit crossing={crossing}/> }
     else => {
       level = Level.of(field.to_int() else 0) else panic("every other column is a level's")
       <Rattles crossing={crossing} level={level} is_told={is_told}/>
@@ -81,4 +86,18 @@ view Rattles(crossing: Crossing, level: Level, is_told: Bool) {
   } else {
     <span class="still" role="img" aria-label="not shaken">"·"</span>
   }
+}
+
+view GuessFit(crossing: Crossing) {
+  guess = session.guess else return
+  fit = fit_of(guess, session.crate, crossing)
+
+  <span class="fit" class.misfit={fit != :fits}>
+    <Icon name={if fit == :fits { icons.check } else { icons.x }}/>
+    match fit {
+      :fits => "fits"
+      :wrong_bottles => "bottles"
+      :wrong_clinks(count) => "{count.with_noun("clink", "clinks")}"
+    }
+  </span>
 }

@@ -1,5 +1,5 @@
 #tally b { color: var(--foreground) }
-#tally b.settled { color: light-dark(#1c7448, #6fd6a2) }
+#tally b.settled { color: var(--good) }
 
 .logbook { gap: 0.5rem }
 .run { padding: 0.375rem 0.625rem; border: 1px solid var(--rule); border-radius: 10px }

@@ -13,6 +13,7 @@ pub live game = @saved.value.game
 pub live road = @game.road
 pub live seed = @game.seed
 pub live crate = pack(@road, @seed)
+pub live guess = @game.guess()
 
 var settings = Crossing { speed: 90, spacing: :close }
 

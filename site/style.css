@@ -23,6 +23,8 @@ html, body { background: var(--paper) }
 .level-5 { --level: #c48ad9 }
 
 .panel {
+  --glass: light-dark(#f2faf7, #39403f);
+  --glass-edge: light-dark(#52706b, #9db8b3);
   display: grid;
   grid-template-columns: minmax(0, 1fr);
   gap: 0.75rem;

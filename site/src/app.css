@@ -2,14 +2,22 @@
 .masthead { display: flex; flex-wrap: wrap; align-items: center; gap: 0.25rem 1.5rem }
 h1 { margin: 0; font-size: clamp(1.2rem, 4.6vw, 1.625rem) }
 .roads { margin-inline-start: auto; border: 0; box-shadow: none }
+.roads :global([role=tab]) { display: grid; justify-items: center; gap: 0; height: auto; padding-block: 0.125rem 0.25rem }
+.best { color: var(--rule); font-size: 0.75rem; line-height: 1 }
+.best .won { color: var(--gold) }
 .tools { display: flex }
 
 .board { display: grid; grid-template-columns: minmax(0, 6fr) minmax(0, 5fr); align-items: start; gap: 1rem }
 .column { display: grid; grid-template-columns: minmax(0, 1fr); gap: 0.75rem }
+.answer, .result { order: -1 }
 
+/* In one column, the guess follows the traces, and the result follows the picture. */
 @media (max-width: 58rem) {
   .page { max-width: 44rem; padding-inline: 0.625rem }
   .board { grid-template-columns: minmax(0, 1fr); gap: 0.75rem }
+  .column { display: contents }
+  .answer { order: 0 }
+  .picture { order: -2 }
   .masthead { justify-content: space-between; column-gap: 0 }
   .roads { order: 1; justify-content: space-between; width: 100%; gap: 0 }
 }

@@ -1,4 +1,5 @@
 import icons { Icon }
+import widgets/dialog
 import widgets/tabs
 import ./controls { Controls }
 import ./guess { Guess }
@@ -7,6 +8,7 @@ import ./road { Road }
 import ./scene { Scene }
 import ./session
 import ./speaker { Speaker, WebAudio }
+import ./verdict { VerdictPanel }
 
 with Speaker = WebAudio {}
 
@@ -19,10 +21,18 @@ view Page() {
     </header>
     <main>
       <tabs.Panel id="roads" class="board">
-        <div class="column"><Scene/><Controls/></div>
-        <div class="column"><Guess/><Logbook/></div>
+        <div class="column"><div class="picture"><Scene/></div><Controls/></div>
+        <div class="column">
+          <Logbook/>
+          if session.verdict is some(verdict) and session.guess is some(guess) {
+            <div class="result"><VerdictPanel verdict={verdict} guess={guess}/></div>
+          } else {
+            <div class="answer"><Guess/></div>
+          }
+        </div>
       </tabs.Panel>
     </main>
+    <dialog.ConfirmDialog/>
   </div>
 }
 
@@ -44,6 +54,9 @@ view RoadLabel(road: Road) {
   (first, rest) = road.title.cut(' ')
 
   <span class="road-name">{first}<span class="wide-only">" {rest else ""}"</span></span>
+  <span class="best" role="img" aria-label="{session.stars_on(road)} of 3 stars">
+    for star in 0..3 { <span class.won={star < session.stars_on(road)}>"★"</span> }
+  </span>
 }
 
 view MuteButton() {

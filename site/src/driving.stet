@@ -3,11 +3,16 @@ import ./crate { listen }
 import ./motion
 import ./score { Strike, compose }
 import ./session
-import ./shaking { Crossing }
+import ./shaking { Crossing, Level }
 import ./speaker { Speaker }
 
-// `is_new` means that the player hadn't heard this crossing before.
-pub data Run { crossing: Crossing, strikes: List<Strike>, is_new: Bool = false }
+// `bottles` are what's on the truck, and `is_new` means that the player hasn't heard this before.
+pub data Run {
+  crossing: Crossing,
+  bottles: List<Level>,
+  strikes: List<Strike>,
+  is_new: Bool = false,
+}
 
 // The last run with this crate. It's also the present one, until the truck stops.
 pub var latest: Run? = none
@@ -41,7 +46,11 @@ pub fn cross(crossing: Crossing) {
 }
 
 pub fn crate_run(crossing: Crossing) -> Run {
-  Run { crossing, strikes: compose(session.road, crossing, listen(session.crate, crossing)) }
+  Run {
+    crossing,
+    bottles: session.crate,
+    strikes: compose(session.road, crossing, listen(session.crate, crossing)),
+  }
 }
 
 // The picture goes by the clock and not by frames, so a hidden tab doesn't fall behind its sound.
@@ -72,8 +81,12 @@ fn park() {
 task stop_for_new_crate {
   restart on session.road, session.seed
 
+  stop()
+  @latest = none
+}
+
+pub fn stop() {
   drive.stop()
   Speaker.hush()
   park()
-  @latest = none
 }

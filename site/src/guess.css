@@ -1,4 +1,9 @@
-.picker { --glass: light-dark(#f2faf7, #39403f); --glass-edge: light-dark(#52706b, #9db8b3); position: relative; width: 100% }
+.guess { gap: 0.25rem; padding-block: 0.75rem 0.625rem }
+.guess header { align-items: center }
+.guess header button:enabled { border-color: var(--primary); color: var(--primary-text); font-weight: 600 }
+#advice { margin: 0.125rem 0 0; color: var(--muted-foreground); font-size: 0.875rem; text-align: center }
+
+.picker { position: relative; width: 100% }
 .picker svg { display: block; width: 100%; height: 11.5rem }
 
 /* The marks cover the bottle from its base to its shoulder. */

@@ -1,5 +1,6 @@
 // The player's own crate, which they fill to match the one under the cloth.
 import extra/sortable { Sortable }
+import widgets/dialog
 import ./bottle { Bottle }
 import ./driving
 import ./fit { fit_of }
@@ -41,11 +42,32 @@ fn advice() -> Text {
   "It doesn't fit {noun} {words.listed(@misfits)}."
 }
 
+// There's only one guess, so the player is warned if their own traces have ruled it out.
+action lift_cloth() {
+  skip if running
+
+  if not @misfits.is_empty() {
+    before = session.game
+    is_sure = await dialog.confirm(
+      "Lift the cloth anyway?",
+      detail: "You get one guess. {advice()}",
+      accept: "Lift it",
+      decline: "Keep thinking",
+    )
+    if not is_sure or session.game != before { return }
+  }
+
+  driving.stop()
+  session.lift_cloth()
+  speaker.play(synth.melody(session.crate), delay: 0.3)
+  Window.focus("verdict")
+}
+
 pub view Guess() {
-  <section class="panel" aria-label="Your guess">
+  <section class="panel guess" aria-label="Your guess">
     <header class="panel-head">
       <h2>"Your guess"</h2>
-      <p id="advice" role="status">{advice()}</p>
+      <button disabled={session.guess is none} on.click={lift_cloth()}>"Lift the cloth"</button>
     </header>
     <Sortable
       class="shelf"
@@ -59,6 +81,7 @@ pub view Guess() {
     >
       view row(bottle) { <LevelPicker bottle={bottle}/> }
     </Sortable>
+    <p id="advice" role="status">{advice()}</p>
   </section>
 }
 

@@ -49,7 +49,11 @@ view Instructions() {
 }
 
 view RunTrace(run: Run) {
-  live title = if @heard.find(run.crossing) is some(index) { "Crossing {index + 1}" } else { "" }
+  live title = if @heard.find(run.crossing) is some(index) {
+    "Crossing {index + 1}"
+  } else {
+    "With the cloth off"
+  }
 
   <article class="run" aria-label={@title}>
     <header>

@@ -4,7 +4,9 @@ import ./driving
 import ./landscape { CattleGrid, Landscape }
 import ./motion
 import ./session
+import ./shaking { Level }
 import ./truck { Truck, front_wheel_x }
+import ./words
 
 const grid_x = front_wheel_x + motion.run_up
 
@@ -16,6 +18,18 @@ live judder = if driving.present is none {
   motion.judder(session.road, @crossing, driving.time)
 }
 
+// The bottles on the truck, unless they're under the cloth.
+live in_view: List<Level>? = if session.game.is_lifted {
+  driving.present?.bottles else session.crate
+} else {
+  none
+}
+
+fn description() -> Text {
+  bottles = @in_view else return "A truck with a covered crate"
+  "A truck with bottles at {words.levels(bottles)}"
+}
+
 pub view Scene() {
   live traveled = driving.earlier_distance + driving.distance
 
@@ -24,14 +38,14 @@ pub view Scene() {
       viewBox="0 0 {landscape.width} {landscape.height}"
       preserveAspectRatio="xMidYMid slice"
       role="img"
-      aria-label="A truck with a covered crate"
+      aria-label={description()}
     >
       <Landscape traveled={@traveled}/>
       <Grids/>
       <Truck traveled={@traveled} bounce={@judder * F64(@crossing.spacing.centimeters) / 10.0}>
         <Cargo
           road={session.road}
-          bottles={none}
+          bottles={@in_view}
           run={driving.present}
           time={driving.time}
           judder={@judder}

@@ -14,6 +14,7 @@ pub live road = @game.road
 pub live seed = @game.seed
 pub live crate = pack(@road, @seed)
 pub live guess = @game.guess()
+pub live verdict = @game.verdict(@crate)
 
 var settings = Crossing { speed: 90, spacing: :close }
 
@@ -26,9 +27,24 @@ pub fn set_speed(speed: Speed) { @settings.speed = speed }
 
 pub fn set_spacing(spacing: Spacing) { @settings.spacing = spacing }
 
+pub fn choose(crossing: Crossing) { @settings = crossing }
+
+pub fn stars_on(road: Road) -> Int { @saved.value.stars_on(road) }
+
 pub fn go_to(road: Road) {
   fresh = new_seed()
   @saved.change(it => it.go_to(road, fresh))
+}
+
+// Goes to a road to play, so a crate that's already been opened there is replaced.
+pub fn move_on_to(road: Road) {
+  go_to(road)
+  if @game.is_lifted { repack() }
+}
+
+pub fn repack() {
+  fresh = new_seed()
+  @saved.change(it => it.repack(fresh))
 }
 
 pub fn note_crossing(crossing: Crossing) { @saved.change(it => it.game.cross(crossing)) }
@@ -36,3 +52,5 @@ pub fn note_crossing(crossing: Crossing) { @saved.change(it => it.game.cross(cro
 pub fn fill(id: Int, level: Level) { @saved.change(it => it.game.fill(id, level)) }
 
 pub fn move_bottle(from: Size, to: Size) { @saved.change(it => it.game.move_bottle(from, to)) }
+
+pub fn lift_cloth() { @saved.change(it => it.lift_cloth()) }

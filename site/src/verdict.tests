@@ -1,0 +1,82 @@
+import test_tabs { BrowserTab, css, open_tab, wait }
+import ./helpers { drive, fill_in, go_to, lanes, open_with, set_off, tally }
+
+with test_tabs
+
+fn stars_won(tab: BrowserTab) -> List<Text> { tab.texts(css("#verdict .won b")) }
+
+fn best_stars(tab: BrowserTab) -> Int { tab.count(css(".best .won")) }
+
+// Two crossings settle this crate.
+fn open_settled() -> BrowserTab {
+  tab = open_with(:dairy, [2, 1, 3])
+  set_off(tab, 90, "Close")
+  drive(tab, 150, "Close")
+  tab
+}
+
+test "a mirror image wins every star, and the next road is offered" {
+  tab = open_settled()
+  expect tab.is_disabled("Lift the cloth")
+  fill_in(tab, [3, 1, 2])
+  tab.click("Lift the cloth")
+  expect tab.is_focused(css("#verdict"))
+  expect tab.texts(css("#verdict header"))
+    == ["That's the crate! You had it from the other side of the truck."]
+  expect tab.texts(css("figure")) == ["Under the cloth 2 1 3", "Your guess 3 1 2"]
+  expect tab.texts(css(".slot text")) == ["2", "1", "3"]
+  expect stars_won(tab) == ["Right", "Certain", "Thrifty"]
+  tab.reload()
+  tab.click("On to Orchard Track")
+  expect tally(tab) == "0 crossings, par 4 · 136 arrangements fit"
+  expect best_stars(tab) == 3 and tab.count(css(".slot")) == 0
+}
+
+test "a lucky guess wins one star, which a later miss doesn't take away" {
+  tab = open_with(:dairy, [2, 1, 3])
+  fill_in(tab, [2, 1, 3])
+  tab.click("Lift the cloth")
+  expect tab.texts(css("#verdict header")) == ["That's the crate!"]
+  expect stars_won(tab) == ["Right"]
+  tab.click("Another crate")
+  fill_in(tab, [1, 1, 1])
+  tab.click("Lift the cloth")
+  expect tab.is_visible("Not this time") and best_stars(tab) == 1
+}
+
+test "a guess that the traces rule out gets a warning, and then an explanation" {
+  tab = open_settled()
+  fill_in(tab, [1, 2, 3])
+  tab.click("Lift the cloth")
+  expect tab.is_visible("You get one guess. It doesn't fit crossing 2.")
+  tab.click("Keep thinking")
+  expect tab.count(css(".slot")) == 0
+  tab.click("Lift the cloth")
+  tab.click("Lift it")
+  expect tab.is_visible("Shaking levels 2 and 3 tells the two apart.") and best_stars(tab) == 0
+  tab.click("Hear the crate")
+  wait(1500ms)
+  expect tab.texts(css(".slot.shaking text")) == ["2", "3"]
+}
+
+test "a yes to the warning doesn't open a crate that another tab has swapped in" {
+  first = open_settled()
+  fill_in(first, [1, 2, 3])
+  first.click("Lift the cloth")
+  second = open_tab("/")
+  go_to(second, "Orchard Track")
+  fill_in(second, [1, 2, 3, 4])
+  first.click("Lift it")
+  expect first.is_visible("Lift the cloth") and second.is_visible("Lift the cloth")
+}
+
+test "driving with the cloth off changes neither the tally nor the stars" {
+  tab = open_with(:dairy, [2, 1, 3])
+  fill_in(tab, [2, 1, 3])
+  set_off(tab, 90, "Close")
+  tab.click("Lift the cloth")
+  drive(tab, 150, "Close")
+  expect lanes(tab, "With the cloth off") == ["Level 2 1 bottle", "Level 3 1 bottle", "Clinks none"]
+  expect tally(tab) == "1 crossing, par 3 · 2 arrangements fit"
+  expect stars_won(tab) == ["Right"]
+}

@@ -1,6 +1,5 @@
 .guess { gap: 0.25rem; padding-block: 0.75rem 0.625rem }
 .guess header { align-items: center }
-.guess header button:enabled { border-color: var(--primary); color: var(--primary-text); font-weight: 600 }
 #advice { margin: 0.125rem 0 0; color: var(--muted-foreground); font-size: 0.875rem; text-align: center }
 
 .picker { position: relative; width: 100% }

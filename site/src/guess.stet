@@ -67,7 +67,13 @@ pub view Guess() {
   <section class="panel guess" aria-label="Your guess">
     <header class="panel-head">
       <h2>"Your guess"</h2>
-      <button disabled={session.guess is none} on.click={lift_cloth()}>"Lift the cloth"</button>
+      <button
+        class.primary={session.guess is not none}
+        disabled={session.guess is none}
+        on.click={lift_cloth()}
+      >
+        "Lift the cloth"
+      </button>
     </header>
     <Sortable
       class="shelf"

@@ -38,9 +38,9 @@ pub view Landscape(traveled: F64) {
       d="M 0 232 C 90 212 170 214 280 234 S 470 246 570 230 S 710 252 801 232 V 330 H 0 z"
     />
   </Layer>
+  <rect class="field" y="278" width={width} height="50"/>
+  <Cow x={900.0 - wrapped(826.0 + traveled * 0.5, 1100.0)}/>
   <Layer shift={traveled * 0.5}>
-    <rect class="field" y="278" width={width + 1.0} height="50"/>
-    <Cow/>
     <path class="wire" d="M 0 296 H 801 M 0 308 H 801"/>
     for post in 0..8 {
       <rect class="post" x={18 + post * 100} y="286" width="5" height="40" rx="2"/>
@@ -61,9 +61,11 @@ pub view Landscape(traveled: F64) {
   </Layer>
 }
 
+fn wrapped(distance: F64, period: F64) -> F64 { distance - period * (distance / period).floor() }
+
 // Draws its children twice, side by side, so that they can slide for ever.
 view Layer(shift: F64, children: view()) {
-  live offset = shift - width * (shift / width).floor()
+  live offset = wrapped(shift, width)
 
   for tile in 0..2 {
     <g transform="translate({F64(tile) * width - @offset})">children()</g>
@@ -80,8 +82,8 @@ view Tree(x: Int, y: Int) {
 }
 
 // The reason for the grid.
-view Cow() {
-  <g transform="translate(74 292) scale(-1 1)">
+view Cow(x: F64) {
+  <g transform="translate({x} 292) scale(-1 1)">
     <path class="cow-limbs" d="M -13 -14 V 0 M -5 -14 V 0 M 17 -14 V 0 M 25 -14 V 0"/>
     <path class="cow-tail" d="M 29 -36 q 8 4 6 22"/>
     <rect class="cow" x="-20" y="-42" width="52" height="31" rx="12"/>

@@ -26,7 +26,9 @@ pub view Cargo(road: Road, bottles: List<Level>?, run: Run?, time: F64, judder: 
     }
   }
   <path class="frame" d="M {2.0 - @half} -90 V 0 M {@half - 2.0} -90 V 0"/>
-  <Cloth road={road} is_lifted={bottles is not none} judder={judder}/>
+  if run?.errand != :test_drive {
+    <Cloth road={road} is_lifted={bottles is not none} judder={judder}/>
+  }
   for index, cue in @cues key index {
     age = (time - cue.strike.at) / note_seconds
     if 0.0 <= age < 1.0 { <Note cue={cue} x={x_of(cue.place, road)} age={age}/> }

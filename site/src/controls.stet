@@ -33,6 +33,13 @@ pub view Controls() {
     </div>
     <div class="actions">
       <button class="primary drive"><Icon name={icons.truck}/>"Drive over the grid"</button>
+      <button
+        type="button"
+        disabled={session.guess is none}
+        on.click={driving.test_drive(session.chosen)}
+      >
+        "Test-drive my guess"
+      </button>
     </div>
   </form>
 }

@@ -6,12 +6,18 @@ import ./session
 import ./shaking { Crossing, Level }
 import ./speaker { Speaker }
 
-// `bottles` are what's on the truck, and `is_new` means that the player hasn't heard this before.
-pub data Run {
-  crossing: Crossing,
-  bottles: List<Level>,
-  strikes: List<Strike>,
-  is_new: Bool = false,
+// Why the truck is out. In a test drive it carries the player's guess, with no cloth.
+pub type Errand = first_hearing | replay | test_drive
+
+pub data Run { errand: Errand, crossing: Crossing, bottles: List<Level>, strikes: List<Strike> }
+
+pub fn plan_run(errand: Errand, crossing: Crossing, bottles: [Level]) -> Run {
+  Run {
+    errand,
+    crossing,
+    bottles,
+    strikes: compose(session.road, crossing, listen(bottles, crossing)),
+  }
 }
 
 // The last run with this crate. It's also the present one, until the truck stops.
@@ -36,21 +42,18 @@ pub var earlier_distance = 0.0
 pub live finished = session.game.heard.filter(crossing => not is_first_hearing(crossing))
 
 fn is_first_hearing(crossing: Crossing) -> Bool {
-  @present is some(run) and run.is_new and run.crossing == crossing
+  @present is some(run) and run.errand == :first_hearing and run.crossing == crossing
 }
 
 pub fn cross(crossing: Crossing) {
-  is_new = not session.game.heard.has(crossing)
+  errand: Errand = if session.game.heard.has(crossing) { :replay } else { :first_hearing }
   session.note_crossing(crossing)
-  drive(Run { ..crate_run(crossing), is_new })
+  drive(plan_run(errand, crossing, session.crate))
 }
 
-pub fn crate_run(crossing: Crossing) -> Run {
-  Run {
-    crossing,
-    bottles: session.crate,
-    strikes: compose(session.road, crossing, listen(session.crate, crossing)),
-  }
+// This costs nothing, since it tells nothing about the covered crate.
+pub fn test_drive(crossing: Crossing) {
+  if session.guess is some(guess) { drive(plan_run(:test_drive, crossing, guess)) }
 }
 
 // The picture goes by the clock and not by frames, so a hidden tab doesn't fall behind its sound.

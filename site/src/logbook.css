@@ -3,6 +3,7 @@
 
 .logbook { gap: 0.5rem }
 .run { padding: 0.375rem 0.625rem; border: 1px solid var(--rule); border-radius: 10px }
+.run.test { border: 1px dashed var(--muted-foreground) }
 .run header { display: flex; flex-wrap: wrap; align-items: baseline; gap: 0 0.5rem }
 .run h3 { margin: 0; font-size: 0.875rem }
 .settings { color: var(--muted-foreground); font-size: 0.8125rem }

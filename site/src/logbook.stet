@@ -10,7 +10,7 @@ live possible = deduction.count_possible(session.road, session.crate, driving.fi
 live heard = session.game.heard
 
 live shown = if driving.latest is none {
-  @heard.last().map(it => driving.crate_run(it))
+  @heard.last().map(it => driving.plan_run(:replay, it, session.crate))
 } else {
   driving.latest
 }
@@ -48,14 +48,19 @@ view Instructions() {
   </div>
 }
 
-view RunTrace(run: Run) {
-  live title = if @heard.find(run.crossing) is some(index) {
-    "Crossing {index + 1}"
-  } else {
-    "With the cloth off"
+fn title_of(run: Run) -> Text {
+  if run.errand == :test_drive {
+    return "Test drive of {run.bottles.map(level => "{level}").join(" ")}"
   }
 
-  <article class="run" aria-label={@title}>
+  index = @heard.find(run.crossing) else return "With the cloth off"
+  "Crossing {index + 1}"
+}
+
+view RunTrace(run: Run) {
+  live title = title_of(run)
+
+  <article class="run" class.test={run.errand == :test_drive} aria-label={@title}>
     <header>
       <h3>{@title}</h3>
       <span class="settings">"{words.settings(run.crossing)}, {words.rate(run.crossing)}"</span>

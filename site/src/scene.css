@@ -1,6 +1,17 @@
 .scene { position: relative; overflow: hidden; border-radius: 14px }
 svg { display: block; width: 100%; aspect-ratio: 800 / 370 }
 
+.banner {
+  position: absolute;
+  inset: 0.625rem 0.625rem auto auto;
+  margin: 0;
+  padding: 0.125rem 0.75rem;
+  border-radius: 1rem;
+  background: var(--sheet);
+  font-size: 0.8125rem;
+  font-weight: 600;
+}
+
 /* The roads follow one day, from morning until night. */
 .road-dairy { --sky-top: #8ec9ea; --sky-low: #fdf0cf; --sun: #fff3b8; --far: #a9cbb4; --near: #86b56c; --field: #a3c765 }
 .road-orchard { --sky-top: #5fb0e8; --sky-low: #d5eef7; --sun: #fffbe0; --far: #8dbba6; --near: #5fa05a; --field: #c9c55e }

@@ -18,8 +18,10 @@ live judder = if driving.present is none {
   motion.judder(session.road, @crossing, driving.time)
 }
 
+live is_test_drive = driving.present?.errand == :test_drive
+
 // The bottles on the truck, unless they're under the cloth.
-live in_view: List<Level>? = if session.game.is_lifted {
+live in_view: List<Level>? = if session.game.is_lifted or @is_test_drive {
   driving.present?.bottles else session.crate
 } else {
   none
@@ -52,6 +54,7 @@ pub view Scene() {
         />
       </Truck>
     </svg>
+    if @is_test_drive { <p class="banner">"Test drive: this is your guess"</p> }
   </div>
 }
 

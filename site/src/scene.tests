@@ -1,5 +1,5 @@
 import test_tabs { css, wait }
-import ./helpers { open_with, set_off }
+import ./helpers { fill_in, lanes, open_with, set_off, tally }
 
 with test_tabs
 
@@ -23,4 +23,27 @@ test "under the cloth, the notes and clinks rise from the middle and no bottle i
   wait(950ms)
   expect tab.texts(css(".note text")) == ["clink"]
   expect tab.count(css(".scene .liquid")) == 0
+}
+
+test "a test drive shows the guess and its own trace, and costs nothing" {
+  tab = open_with(:dairy, [2, 1, 3])
+  expect tab.is_disabled("Test-drive my guess")
+  fill_in(tab, [1, 1, 3])
+  tab.click("Test-drive my guess")
+  wait(1500ms)
+  expect tab.is_visible("Test drive: this is your guess")
+  expect tab.texts(css(".slot text")) == ["1", "1", "3"]
+  expect tab.texts(css(".slot.shaking text")) == ["1", "1"]
+  wait(3s)
+  expect lanes(tab, "Test drive of 1 1 3") == ["Level 1 2 bottles", "Level 2 none", "Clinks 1 pair"]
+  expect tally(tab) == "0 crossings, par 3 · 18 arrangements fit"
+  expect tab.count(css(".slot")) == 0 and tab.count(css(".cloth:not(.lifted)")) == 1
+}
+
+test "the real crate stays covered when it cuts a test drive short" {
+  tab = open_with(:dairy, [2, 1, 3])
+  fill_in(tab, [1, 1, 3])
+  tab.click("Test-drive my guess")
+  tab.click("Drive over the grid")
+  expect tab.count(css(".slot")) == 0 and tab.count(css(".cloth:not(.lifted)")) == 1
 }

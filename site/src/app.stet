@@ -1,6 +1,7 @@
 import icons { Icon }
 import widgets/dialog
 import widgets/tabs
+import widgets/toasts
 import ./controls { Controls }
 import ./guess { Guess }
 import ./logbook { Logbook }
@@ -33,6 +34,7 @@ view Page() {
       </tabs.Panel>
     </main>
     <dialog.ConfirmDialog/>
+    <toasts.ToastList/>
   </div>
 }
 

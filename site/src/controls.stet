@@ -1,5 +1,8 @@
 // Where the player sets up the next crossing.
 import icons { Icon }
+import widgets/dialog
+import widgets/toasts
+import ./deduction
 import ./dial { Dial }
 import ./driving
 import ./road { lowest_speed, speed_step }
@@ -7,24 +10,44 @@ import ./session
 import ./shaking { Spacing }
 import ./words
 
-live forecast = forecast_text()
-
-fn forecast_text() -> Text {
+// Says what the chosen crossing would shake, and warns if it would be wasted.
+fn forecast() -> Text {
+  rate = words.rate(session.chosen)
   shaken = session.road.shaken_by(session.chosen)
-  effect = if shaken.is_empty() {
-    "is too fast to shake anything"
-  } else {
-    "shakes {words.levels(shaken)}"
+  if shaken.is_empty() { return "{rate} is too fast to shake anything" }
+  earlier = session.game.heard.find_where(it => session.road.shaken_by(it) == shaken)
+  reminder = if earlier is some(index) { ", as in crossing {index + 1}" } else { "" }
+  "{rate} shakes {words.levels(shaken)}{reminder}"
+}
+
+action give_hint() {
+  skip if running
+
+  before = session.game
+  crossing = deduction.most_telling(session.road, session.crate, before.heard) else {
+    toasts.show("You've heard enough. Only one arrangement fits your traces.")
+    return
   }
 
-  "{words.rate(session.chosen)} {effect}"
+  if not before.was_helped {
+    is_sure = await dialog.confirm(
+      "Ask the driver?",
+      detail: "The driver will set up a telling crossing, but this crate can't then win the Thrifty star.",
+      accept: "Ask",
+    )
+    if not is_sure or session.game != before { return }
+  }
+
+  session.note_help()
+  session.choose(crossing)
+  toasts.show("Try shaking {words.levels(session.road.shaken_by(crossing))}. The controls are set.")
 }
 
 pub view Controls() {
   <form class="panel" aria-label="Next crossing" on.submit={driving.cross(session.chosen)}>
     <header class="panel-head">
       <h2>"Next crossing"</h2>
-      <p id="forecast" aria-live="polite">{@forecast}</p>
+      <p id="forecast" aria-live="polite">{forecast()}</p>
     </header>
     <Dial road={session.road} crossing={session.chosen}/>
     <div class="settings">
@@ -39,6 +62,14 @@ pub view Controls() {
         on.click={driving.test_drive(session.chosen)}
       >
         "Test-drive my guess"
+      </button>
+      <button
+        type="button"
+        disabled={session.game.is_lifted or driving.present is not none}
+        on.click={give_hint()}
+      >
+        <Icon name={icons.lightbulb}/>
+        "Hint"
       </button>
     </div>
   </form>

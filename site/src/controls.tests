@@ -1,4 +1,5 @@
-import test_tabs { css, open_tab }
+import test_tabs { css, open_tab, wait }
+import ./helpers { drive, fill_in, open_with, tally }
 
 with test_tabs
 
@@ -24,4 +25,41 @@ test "the forecast warns of a crossing that's too fast" {
   tab.type("Speed", "300")
   expect tab.texts(css("#forecast")) == ["30 bumps a second is too fast to shake anything"]
   expect tab.count(css(".hump.shaken")) == 0
+}
+
+test "the forecast warns of a crossing that would tell nothing new" {
+  tab = open_with(:dairy, [2, 1, 3])
+  drive(tab, 90, "Close")
+  tab.click("Medium")
+  tab.type("Speed", "150")
+  expect tab.texts(css("#forecast"))
+    == ["10 bumps a second shakes levels 1 and 2, as in crossing 1"]
+}
+
+test "a hint sets up the crossing that settles it, and costs the third star" {
+  tab = open_with(:dairy, [2, 1, 3])
+  drive(tab, 90, "Close")
+  tab.click("Hint")
+  tab.click("Ask")
+  expect tab.is_visible("Try shaking levels 2 and 3. The controls are set.")
+  tab.click("Drive over the grid")
+  wait(6s)
+  expect tally(tab) == "2 crossings, par 3 · only one arrangement fits"
+  fill_in(tab, [2, 1, 3])
+  tab.click("Lift the cloth")
+  expect tab.texts(css("#verdict .won b")) == ["Right", "Certain"]
+}
+
+test "a hint costs nothing if it's declined, or if there's nothing left to learn" {
+  tab = open_with(:dairy, [2, 1, 3])
+  drive(tab, 90, "Close")
+  tab.click("Hint")
+  tab.click("Cancel")
+  expect tab.value("Speed") == "90"
+  drive(tab, 150, "Close")
+  tab.click("Hint")
+  expect tab.is_visible("You've heard enough. Only one arrangement fits your traces.")
+  fill_in(tab, [2, 1, 3])
+  tab.click("Lift the cloth")
+  expect tab.count(css("#verdict .won")) == 3
 }

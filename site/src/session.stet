@@ -49,6 +49,8 @@ pub fn repack() {
 
 pub fn note_crossing(crossing: Crossing) { @saved.change(it => it.game.cross(crossing)) }
 
+pub fn note_help() { @saved.change(it => it.game.note_help()) }
+
 pub fn fill(id: Int, level: Level) { @saved.change(it => it.game.fill(id, level)) }
 
 pub fn move_bottle(from: Size, to: Size) { @saved.change(it => it.game.move_bottle(from, to)) }

@@ -5,7 +5,6 @@ h1 { margin: 0; font-size: clamp(1.2rem, 4.6vw, 1.625rem) }
 .roads :global([role=tab]) { display: grid; justify-items: center; gap: 0; height: auto; padding-block: 0.125rem 0.25rem }
 .best { color: var(--rule); font-size: 0.75rem; line-height: 1 }
 .best .won { color: var(--gold) }
-.tools { display: flex }
 
 .board { display: grid; grid-template-columns: minmax(0, 6fr) minmax(0, 5fr); align-items: start; gap: 1rem }
 .column { display: grid; grid-template-columns: minmax(0, 1fr); gap: 0.75rem }

@@ -1,7 +1,8 @@
-import icons { Icon }
+import site
 import widgets/dialog
 import widgets/tabs
 import widgets/toasts
+import widgets/tooltips
 import ./controls { Controls }
 import ./guess { Guess }
 import ./logbook { Logbook }
@@ -9,7 +10,11 @@ import ./road { Road }
 import ./scene { Scene }
 import ./session
 import ./speaker { Speaker, WebAudio }
+import ./toolbar { Toolbar }
 import ./verdict { VerdictPanel }
+
+// The built site works in any folder.
+const config = site.Config { base: "./" }
 
 with Speaker = WebAudio {}
 
@@ -18,7 +23,7 @@ view Page() {
     <header class="masthead">
       <h1>"Bottles Over the Cattle Grid"</h1>
       <RoadTabs/>
-      <div class="tools"><MuteButton/></div>
+      <Toolbar/>
     </header>
     <main>
       <tabs.Panel id="roads" class="board">
@@ -35,6 +40,7 @@ view Page() {
     </main>
     <dialog.ConfirmDialog/>
     <toasts.ToastList/>
+    <tooltips.Tooltips/>
   </div>
 }
 
@@ -59,15 +65,4 @@ view RoadLabel(road: Road) {
   <span class="best" role="img" aria-label="{session.stars_on(road)} of 3 stars">
     for star in 0..3 { <span class.won={star < session.stars_on(road)}>"★"</span> }
   </span>
-}
-
-view MuteButton() {
-  <button
-    class="ghost icon"
-    aria-label="Mute"
-    aria-pressed={speaker.is_muted}
-    on.click={speaker.toggle_mute()}
-  >
-    <Icon name={if speaker.is_muted { icons.volume_x } else { icons.volume_2 }}/>
-  </button>
 }

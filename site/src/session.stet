@@ -42,10 +42,9 @@ pub fn move_on_to(road: Road) {
   if @game.is_lifted { repack() }
 }
 
-pub fn repack() {
-  fresh = new_seed()
-  @saved.change(it => it.repack(fresh))
-}
+pub fn repack() { load_crate(new_seed()) }
+
+pub fn load_crate(next: Seed) { @saved.change(it => it.repack(next)) }
 
 pub fn note_crossing(crossing: Crossing) { @saved.change(it => it.game.cross(crossing)) }
 

@@ -1,0 +1,69 @@
+// The buttons at the top of the page, and the links that they make.
+import browser
+import icons { Icon }
+import router
+import widgets/dialog
+import widgets/toasts
+import ./link
+import ./session
+import ./speaker
+
+// Asks first, if the player has started on the present crate and not finished.
+fn may_abandon(question: Str) -> Bool {
+  before = session.game
+  if not before.is_under_way() { return true }
+  is_sure = await dialog.confirm(
+    question,
+    detail: "Your traces and your guess on {before.road.title} will be lost.",
+    accept: "Swap crates",
+    is_destructive: true,
+  )
+  is_sure and session.game == before
+}
+
+action repack() {
+  skip if running
+
+  if await may_abandon("Pack a new crate?") { session.repack() }
+}
+
+action copy_link() {
+  skip if running
+
+  page = window.location.origin + window.location.pathname
+  address = "{page}?crate={link.code_of(session.road, session.seed)}"
+  if await Clipboard.write(address) {
+    toasts.show("Link copied. Whoever opens it gets this crate, with the cloth on.", kind: :success)
+  } else {
+    toasts.show("This crate is at {address}", duration: 0s)
+  }
+}
+
+// The code is taken out of the address, so that a reload doesn't bring back a finished crate.
+task open_linked_crate {
+  code = router.query("crate") else return
+  router.replace("?")
+  (road, seed) = link.read_code(code) else {
+    toasts.show("That link doesn't lead to a crate.", kind: :warning)
+    return
+  }
+
+  session.go_to(road)
+  if session.seed != seed and await may_abandon("Open the crate from this link?") {
+    session.load_crate(seed)
+  }
+}
+
+pub view Toolbar() {
+  <div class="tools">
+    <Tool label="New crate" on.click={repack()}><Icon name={icons.refresh_cw}/></Tool>
+    <Tool label="Copy a link to this crate" on.click={copy_link()}><Icon name={icons.link}/></Tool>
+    <Tool label="Mute" aria-pressed={speaker.is_muted} on.click={speaker.toggle_mute()}>
+      <Icon name={if speaker.is_muted { icons.volume_x } else { icons.volume_2 }}/>
+    </Tool>
+  </div>
+}
+
+view Tool(label: Str, children: view(), ...button) {
+  <button class="ghost icon" aria-label={label} data-tip={label} ...>children()</button>
+}

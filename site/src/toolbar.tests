@@ -1,0 +1,46 @@
+import test_tabs { css, open_tab }
+import ./helpers { fill_in, lanes, open_with, rows, set_off }
+
+with test_tabs
+
+test "a new crate asks before it throws work away" {
+  tab = open_with(:dairy, [2, 1, 3])
+  set_off(tab, 90, "Close")
+  tab.click("New crate")
+  tab.click("Cancel")
+  expect rows(tab).size == 1
+  tab.click("New crate")
+  tab.click("Swap crates")
+  expect rows(tab).is_empty() and lanes(tab, "Crossing 1").is_empty()
+  tab.click("New crate")
+  expect tab.count(css("dialog")) == 0
+}
+
+test "a link gives a friend the same crate, and a reload doesn't bring it back" {
+  tab = open_with(:orchard, [2, 4, 1, 3])
+  tab.click("Copy a link to this crate")
+  (_, query) = (tab.copied() else "").cut('?')
+  friend = open_tab("/?{query else ""}", browser: "friend")
+  fill_in(friend, [2, 4, 1, 3])
+  friend.click("Lift the cloth")
+  expect friend.is_visible("That's the crate!")
+  friend.click("Another crate")
+  saved = friend.stored(:local, "progress")
+  friend.reload()
+  expect friend.stored(:local, "progress") == saved
+}
+
+test "a link asks before it replaces a crate that's under way" {
+  tab = open_with(:dairy, [2, 1, 3])
+  set_off(tab, 90, "Close")
+  tab.visit("/?crate=dairy-999")
+  tab.click("Cancel")
+  expect rows(tab).size == 1
+  tab.visit("/?crate=dairy-999")
+  tab.click("Swap crates")
+  expect rows(tab).is_empty()
+}
+
+test "a broken link says so" {
+  expect open_tab("/?crate=moon-1").is_visible("That link doesn't lead to a crate.")
+}

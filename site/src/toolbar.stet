@@ -4,6 +4,7 @@ import icons { Icon }
 import router
 import widgets/dialog
 import widgets/toasts
+import ./help { Help }
 import ./link
 import ./session
 import ./speaker
@@ -55,13 +56,19 @@ task open_linked_crate {
 }
 
 pub view Toolbar() {
+  var shows_help = false
+
   <div class="tools">
     <Tool label="New crate" on.click={repack()}><Icon name={icons.refresh_cw}/></Tool>
     <Tool label="Copy a link to this crate" on.click={copy_link()}><Icon name={icons.link}/></Tool>
     <Tool label="Mute" aria-pressed={speaker.is_muted} on.click={speaker.toggle_mute()}>
       <Icon name={if speaker.is_muted { icons.volume_x } else { icons.volume_2 }}/>
     </Tool>
+    <Tool label="How to play" on.click={@shows_help = true}>
+      <Icon name={icons.circle_question_mark}/>
+    </Tool>
   </div>
+  if @shows_help { <Help on.close={@shows_help = false}/> }
 }
 
 view Tool(label: Str, children: view(), ...button) {

@@ -44,3 +44,16 @@ test "a link asks before it replaces a crate that's under way" {
 test "a broken link says so" {
   expect open_tab("/?crate=moon-1").is_visible("That link doesn't lead to a crate.")
 }
+
+test "the help's examples sound as their captions say" {
+  tab = open_tab("/")
+  tab.click("How to play")
+  expect tab.texts(css(".help .clinks, .help figcaption")) == [
+    "Clinks 1 pair",
+    "The 1 and the 2 touch, so they clink.",
+    "Clinks none",
+    "The 3 stands still between them.",
+  ]
+  tab.click("Got it")
+  expect tab.count(css("dialog")) == 0
+}

@@ -1,5 +1,5 @@
 /* The lanes share one height, so that a replay doesn't move the ledger from under the pointer. */
-.lanes { display: grid; grid-auto-rows: minmax(0, 1fr); height: 7rem; margin: 0; padding: 0; font-size: 0.75rem; list-style: none }
+.lanes { display: grid; grid-auto-rows: minmax(0, 1fr); height: var(--trace-height, 7rem); margin: 0; padding: 0; font-size: 0.75rem; list-style: none }
 li { display: grid; grid-template-columns: 3.25rem minmax(0, 1fr) 3.375rem; align-items: center; gap: 0.375rem; margin: 0 }
 .name { border-radius: 1rem; background: var(--level, var(--rule)); color: var(--ink); font-size: 0.6875rem; font-weight: 600; line-height: 1.6; text-align: center; white-space: nowrap }
 li:last-child { --level: var(--foreground) }

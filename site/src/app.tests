@@ -37,3 +37,10 @@ test "the page can be played when nothing can be saved" {
   go_to(tab, "Night Run")
   expect tab.texts(css(selected_road)) == ["Night Run"]
 }
+
+test "nothing that a person does at random breaks the page" {
+  set_time_limit(120s)
+  tab = open_tab("/")
+  tab.set_frame_rate(5)
+  tab.run_random_steps(120)
+}

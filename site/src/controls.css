@@ -1,3 +1,11 @@
+/* The forecast has room for two lines, so that it never moves the slider from under a finger. */
+header.panel-head { align-items: center; margin-block: -0.25rem }
+#forecast { display: flex; flex: 1 1 17rem; align-items: center; justify-content: end; min-height: 2lh; line-height: 1.2; text-align: end }
+
+@media (max-width: 30rem) {
+  #forecast { justify-content: start; text-align: start }
+}
+
 .settings { display: flex; flex-wrap: wrap; gap: 0.5rem 1.5rem }
 .setting { display: grid; flex: 1 1 auto; gap: 0.25rem; color: var(--muted-foreground); font-size: 0.875rem; font-weight: 400 }
 .setting:first-child { flex: 9 1 12rem }

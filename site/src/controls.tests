@@ -1,5 +1,6 @@
-import test_tabs { css, open_tab, wait }
-import ./helpers { drive, fill_in, open_with, tally }
+import test_tabs { BrowserTab, css, open_tab, wait }
+import ./helpers { drive, fill_in, open_with, set_off, tally }
+import ./packing { pack }
 
 with test_tabs
 
@@ -62,4 +63,20 @@ test "a hint costs nothing if it's declined, or if there's nothing left to learn
   fill_in(tab, [2, 1, 3])
   tab.click("Lift the cloth")
   expect tab.count(css("#verdict .won")) == 3
+}
+
+test "the slider stays put while the forecast changes" {
+  tab = open_with(:night, pack(:night, 0))
+  set_off(tab, 300, "Wide")
+  for width in [340, 500, 950, 1280] {
+    tab.resize(width, 800)
+    tab.type("Speed", "60")
+    before = gap_above_slider(tab)
+    tab.type("Speed", "300")
+    expect gap_above_slider(tab) == before
+  }
+}
+
+fn gap_above_slider(tab: BrowserTab) -> F64 {
+  tab.bounding_box("Speed").y - tab.bounding_box(css("form")).y
 }

@@ -46,7 +46,7 @@ fn is_first_hearing(crossing: Crossing) -> Bool {
 }
 
 pub fn cross(crossing: Crossing) {
-  errand: Errand = if session.game.heard.has(crossing) { :replay } else { :first_hearing }
+  errand: Errand = if @finished.has(crossing) { :replay } else { :first_hearing }
   session.note_crossing(crossing)
   drive(plan_run(errand, crossing, session.crate))
 }

@@ -36,6 +36,12 @@ test "nothing is told before it's heard" {
   expect tally(tab) == "1 crossing, par 3 · 18 arrangements fit"
 }
 
+test "a double click makes one crossing, and doesn't tell its result early" {
+  tab = open_with(:dairy, [2, 1, 3])
+  tab.double_click("Drive over the grid")
+  expect rows(tab) == ["1 0.9 m/s, 10 cm … … · …"]
+}
+
 test "a replay draws the trace again, and costs nothing" {
   tab = open_with(:dairy, [2, 1, 3])
   drive(tab, 90, "Close")

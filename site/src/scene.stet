@@ -54,7 +54,11 @@ pub view Scene() {
         />
       </Truck>
     </svg>
-    if @is_test_drive { <p class="banner">"Test drive: this is your guess"</p> }
+    if @is_test_drive {
+      <p class="banner">"Test drive: this is your guess"</p>
+    } else if session.game.heard.is_empty() and not session.game.is_lifted {
+      <p class="banner">"What's under the cloth? Drive, and listen."</p>
+    }
   </div>
 }
 

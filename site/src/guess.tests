@@ -1,4 +1,4 @@
-import test_tabs { BrowserTab, css }
+import test_tabs { BrowserTab, css, wait }
 import ./helpers { drive, fill_in, go_to, open_with, set_off }
 
 with test_tabs
@@ -56,4 +56,12 @@ test "a guess isn't checked against a crossing that's still being heard" {
   set_off(tab, 90, "Close")
   expect advice_in(tab) == "There's no trace to check it against yet."
   expect tab.count(css(".fit")) == 0
+}
+
+test "a bottle can be dragged to the other end of the crate" {
+  tab = open_with(:dairy, [2, 1, 3])
+  fill_in(tab, [3, 1, 2])
+  tab.drag("Move Bottle 3", "Move Bottle 1")
+  wait(1s)
+  expect wet_marks(tab) == "121231"
 }

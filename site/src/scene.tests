@@ -1,5 +1,5 @@
-import test_tabs { css, wait }
-import ./helpers { fill_in, lanes, open_with, set_off, tally }
+import test_tabs { css, open_tab, wait }
+import ./helpers { fill_in, go_to, lanes, open_with, set_off, tally }
 
 with test_tabs
 
@@ -46,4 +46,15 @@ test "the real crate stays covered when it cuts a test drive short" {
   tab.click("Test-drive my guess")
   tab.click("Drive over the grid")
   expect tab.count(css(".slot")) == 0 and tab.count(css(".cloth:not(.lifted)")) == 1
+}
+
+test "a run stops when another tab changes the road" {
+  first = open_with(:orchard, [2, 4, 1, 3])
+  second = open_tab("/")
+  fill_in(first, [1, 1, 4, 2])
+  first.click("Test-drive my guess")
+  wait(1s)
+  go_to(second, "Dairy Lane")
+  wait(200ms)
+  expect first.count(css(".slot, .note, .lanes")) == 0 and first.count(css(".grid")) == 1
 }

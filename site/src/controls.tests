@@ -19,6 +19,7 @@ test "the forecast and the dial follow the speed and the spacing" {
   tab.click("Wide")
   expect tab.texts(css("#forecast")) == ["6 bumps a second shakes levels 1 and 2"]
   expect tab.count(css(".hump.shaken")) == 2
+  expect tab.attribute(css(".hump.level-2"), "d") == "M 48 88 Q 288 -36 528 88"
 }
 
 test "the forecast warns of a crossing that's too fast" {

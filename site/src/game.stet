@@ -31,6 +31,11 @@ pub fn Game.new(road: Road, seed: Seed) -> Game {
 
 // The player's guess, once every bottle has a level.
 pub fn Game.guess(self) -> List<Level>? {
+  claim (result is none) == @bottles.any(bottle => bottle.level is none)
+  claim if result is some(levels) {
+    levels.size == @bottles.size and every slot, bottle in @bottles { bottle.level == levels[slot] }
+  }
+
   if @bottles.any(bottle => bottle.level is none) { return none }
   @bottles.filter_map(bottle => bottle.level)
 }
@@ -74,6 +79,8 @@ pub fn Game.move_bottle(edit self, from: Size, to: Size) {
 
 // The cloth stays on until there's a whole guess.
 pub fn Game.lift_cloth(edit self) {
+  claim identical(self, Game { ..old self, is_lifted: @guess() is not none })
+
   if @bottles.all(bottle => bottle.level is not none) { @is_lifted = true }
 }
 

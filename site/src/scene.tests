@@ -18,7 +18,10 @@ test "the grid has the chosen spacing, and a run ends in front of the next one" 
 test "under the cloth, the notes and clinks rise from the middle and no bottle is drawn" {
   tab = open_with(:dairy, [1, 2, 3])
   set_off(tab, 90, "Close")
-  wait(1400ms)
+  wait(1000ms)
+  (note, tag) = (tab.bounding_box(css(".note circle")), tab.bounding_box(css(".tag")))
+  expect tag.x < note.x + note.width / 2.0 < tag.x + tag.width
+  wait(400ms)
   expect tab.texts(css(".note text")) == ["1", "2"]
   wait(950ms)
   expect tab.texts(css(".note text")) == ["clink"]

@@ -1,5 +1,5 @@
 import test_tabs
-import ./helpers { drive, go_to, lanes, open_with, set_off }
+import ./helpers { drive, fill_in, go_to, lanes, open_with, set_off }
 
 type FakeSpeaker {}
 
@@ -52,4 +52,12 @@ test "whatever cuts a crossing short cuts its sound" with test_tabs, Speaker = F
   }
 
   expect Speaker.hush.calls.size == before + 1
+}
+
+test "a bottle rings as it's filled, and the crate plays its tune as the cloth comes off"
+    with test_tabs, Speaker = FakeSpeaker {} {
+  tab = open_with(:dairy, [2, 1, 3])
+  fill_in(tab, [3, 1, 2])
+  tab.click("Lift the cloth")
+  expect sounds() == ["3", "1", "2", "213"]
 }

@@ -80,3 +80,15 @@ test "driving with the cloth off changes neither the tally nor the stars" {
   expect tally(tab) == "1 crossing, par 3 · 2 arrangements fit"
   expect stars_won(tab) == ["Right"]
 }
+
+test "going on to a road whose crate is already open brings a new one" {
+  tab = open_with(:dairy, [2, 1, 3])
+  go_to(tab, "Orchard Track")
+  fill_in(tab, [1, 1, 1, 1])
+  tab.click("Lift the cloth")
+  go_to(tab, "Dairy Lane")
+  fill_in(tab, [2, 1, 3])
+  tab.click("Lift the cloth")
+  tab.click("On to Orchard Track")
+  expect tab.is_disabled("Lift the cloth") and tab.count(css(".picker")) == 4
+}

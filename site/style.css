@@ -48,3 +48,8 @@ html, body { background: var(--paper) }
 @media (max-width: 30rem) {
   .panel { padding: 0.75rem }
 }
+
+/* A large window gets a larger game. */
+@media (min-width: 100rem) and (min-height: 55rem) {
+  html { font-size: 115% }
+}

@@ -1,12 +1,34 @@
-.page { display: grid; grid-template-columns: minmax(0, 1fr); gap: 0.75rem; max-width: 84rem; margin: 0 auto; padding: 0.875rem 1.25rem 2rem }
+.page {
+  display: grid;
+  grid-template-columns: minmax(0, 1fr);
+  gap: 0.75rem;
+  max-width: 84rem;
+  margin: 0 auto;
+  padding: 0.875rem 1.25rem 2rem;
+}
+
 .masthead { display: flex; flex-wrap: wrap; align-items: center; gap: 0.25rem 1.5rem }
 h1 { margin: 0; font-size: clamp(1.2rem, 4.6vw, 1.625rem) }
 .roads { margin-inline-start: auto; border: 0; box-shadow: none }
-.roads :global([role=tab]) { display: grid; justify-items: center; gap: 0; height: auto; padding-block: 0.125rem 0.25rem }
+
+.roads :global([role=tab]) {
+  display: grid;
+  justify-items: center;
+  gap: 0;
+  height: auto;
+  padding-block: 0.125rem 0.25rem;
+}
+
 .best { color: var(--rule); font-size: 0.75rem; line-height: 1 }
 .best .won { color: var(--gold) }
 
-.board { display: grid; grid-template-columns: minmax(0, 6fr) minmax(0, 5fr); align-items: start; gap: 1rem }
+.board {
+  display: grid;
+  grid-template-columns: minmax(0, 6fr) minmax(0, 5fr);
+  align-items: start;
+  gap: 1rem;
+}
+
 .column { display: grid; grid-template-columns: minmax(0, 1fr); gap: 0.75rem }
 .answer, .result { order: -1 }
 

@@ -21,7 +21,15 @@ text { fill: var(--ink); font-size: 15px; font-weight: 700; text-anchor: middle 
 }
 
 .note circle { fill: var(--level); stroke: var(--ink); stroke-width: 2 }
-.stem { fill: none; stroke: color-mix(in srgb, #fff calc(var(--stars, 0) * 100%), var(--ink)); stroke-width: 2.5; stroke-linecap: round; stroke-linejoin: round }
+
+.stem {
+  fill: none;
+  stroke: color-mix(in srgb, #fff calc(var(--stars, 0) * 100%), var(--ink));
+  stroke-width: 2.5;
+  stroke-linecap: round;
+  stroke-linejoin: round;
+}
+
 .spark { fill: #fff; stroke: var(--ink); stroke-width: 2; stroke-linejoin: round }
 
 @media (prefers-reduced-motion: reduce) {

@@ -1,13 +1,31 @@
 /* The forecast has room for two lines, so that it never moves the slider from under a finger. */
 header.panel-head { align-items: center; margin-block: -0.25rem }
-#forecast { display: flex; flex: 1 1 17rem; align-items: center; justify-content: end; min-height: 2lh; line-height: 1.2; text-align: end }
+
+#forecast {
+  display: flex;
+  flex: 1 1 17rem;
+  align-items: center;
+  justify-content: end;
+  min-height: 2lh;
+  line-height: 1.2;
+  text-align: end;
+}
 
 @media (max-width: 30rem) {
   #forecast { justify-content: start; text-align: start }
 }
 
 .settings { display: flex; flex-wrap: wrap; gap: 0.5rem 1.5rem }
-.setting { display: grid; flex: 1 1 auto; gap: 0.25rem; color: var(--muted-foreground); font-size: 0.875rem; font-weight: 400 }
+
+.setting {
+  display: grid;
+  flex: 1 1 auto;
+  gap: 0.25rem;
+  color: var(--muted-foreground);
+  font-size: 0.875rem;
+  font-weight: 400;
+}
+
 .setting:first-child { flex: 9 1 12rem }
 .setting b { color: var(--foreground); font-variant-numeric: tabular-nums }
 .setting input { width: 100%; height: 2.25rem; margin: 0 }
@@ -15,7 +33,11 @@ header.panel-head { align-items: center; margin-block: -0.25rem }
 .segmented button { flex: 1 }
 
 /* A tiny cattle grid, seen from above. */
-.bars { width: 18px; height: 13px; background-image: linear-gradient(to right, currentColor 2px, transparent 2px) }
+.bars {
+  width: 18px;
+  height: 13px;
+  background-image: linear-gradient(to right, currentColor 2px, transparent 2px);
+}
 
 .actions { display: flex; flex-wrap: wrap; gap: 0.5rem }
 .actions button { flex: 1 1 auto; min-height: 2.625rem }

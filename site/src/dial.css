@@ -13,11 +13,25 @@
 .hump.shaken { fill-opacity: 0.5; stroke-opacity: 1 }
 
 .needle { transition: translate 0.15s }
-.needle path { fill: var(--foreground); stroke: var(--foreground); stroke-width: 2; stroke-linejoin: round }
+
+.needle path {
+  fill: var(--foreground);
+  stroke: var(--foreground);
+  stroke-width: 2;
+  stroke-linejoin: round;
+}
+
 .needle circle { fill: var(--level); stroke: var(--foreground); stroke-width: 1.5 }
 
 .label rect { fill: var(--sheet); stroke: var(--level) }
-.label text { fill: var(--muted-foreground); font-size: 12px; font-weight: 600; text-anchor: middle }
+
+.label text {
+  fill: var(--muted-foreground);
+  font-size: 12px;
+  font-weight: 600;
+  text-anchor: middle;
+}
+
 .label.shaken rect { fill: var(--level) }
 .label.shaken text:not(.rate) { fill: var(--ink) }
 .label .rate { font-size: 11px; font-weight: 400 }

@@ -1,6 +1,12 @@
 .guess { gap: 0.25rem; padding-block: 0.75rem 0.625rem }
 .guess header { align-items: center }
-#advice { margin: 0.125rem 0 0; color: var(--muted-foreground); font-size: 0.875rem; text-align: center }
+
+#advice {
+  margin: 0.125rem 0 0;
+  color: var(--muted-foreground);
+  font-size: 0.875rem;
+  text-align: center;
+}
 
 .picker { position: relative; width: 100% }
 .picker svg { display: block; width: 100%; height: 11.5rem }
@@ -22,7 +28,16 @@
   line-height: 1;
 }
 
-.mark input { position: absolute; inset: 0; width: 100%; height: 100%; margin: 0; opacity: 0; cursor: pointer }
+.mark input {
+  position: absolute;
+  inset: 0;
+  width: 100%;
+  height: 100%;
+  margin: 0;
+  opacity: 0;
+  cursor: pointer;
+}
+
 .mark span { pointer-events: none }
 .mark.under { color: rgb(43 33 24 / 0.55) }
 .mark:has(:checked) { color: var(--ink); font-size: 1.0625rem; font-weight: 800 }
@@ -62,4 +77,10 @@ ul.shelf {
   box-shadow: none;
 }
 
-.shelf :global(button.sortable-handle) { width: 100%; height: 1.625rem; min-height: 0; margin: 0; color: #5b3a17 }
+.shelf :global(button.sortable-handle) {
+  width: 100%;
+  height: 1.625rem;
+  min-height: 0;
+  margin: 0;
+  color: #5b3a17;
+}

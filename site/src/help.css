@@ -4,7 +4,15 @@ h2 { margin: 0; outline: none; font-family: var(--font-heading); font-size: 1.5r
 p { margin: 0; color: var(--foreground) }
 button { justify-self: end }
 
-figure.panel { --trace-height: 4.25rem; grid-template-columns: 4.75rem minmax(0, 1fr); align-items: center; gap: 0 0.875rem; margin: 0; padding: 0.5rem 0.75rem }
+figure.panel {
+  --trace-height: 4.25rem;
+  grid-template-columns: 4.75rem minmax(0, 1fr);
+  align-items: center;
+  gap: 0 0.875rem;
+  margin: 0;
+  padding: 0.5rem 0.75rem;
+}
+
 svg { grid-row: span 2 }
 text { fill: currentColor; font-size: 19px; font-weight: 700; text-anchor: middle }
 figcaption { margin: 0; color: var(--muted-foreground); font-size: 0.8125rem }

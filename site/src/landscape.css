@@ -17,7 +17,14 @@
 .cow { fill: #b9672e }
 .fringe { fill: #8f4a1e }
 .muzzle { fill: #ebc4a0 }
-.cow-limbs, .cow-tail, .horns, .nostrils { fill: none; stroke: #8f4a1e; stroke-width: 2.5; stroke-linecap: round }
+
+.cow-limbs, .cow-tail, .horns, .nostrils {
+  fill: none;
+  stroke: #8f4a1e;
+  stroke-width: 2.5;
+  stroke-linecap: round;
+}
+
 .cow-limbs { stroke-width: 6 }
 .horns { stroke: #fbf1da; stroke-width: 3.5 }
 

@@ -1,15 +1,41 @@
 .ledger { border: 0; background: none; font-size: 0.8125rem }
-.ledger :global(th), .ledger :global(td) { height: auto; padding: 0.0625rem 2px; border-color: var(--rule); background: none; text-align: center; vertical-align: middle; white-space: nowrap }
+
+.ledger :global(th), .ledger :global(td) {
+  height: auto;
+  padding: 0.0625rem 2px;
+  border-color: var(--rule);
+  background: none;
+  text-align: center;
+  vertical-align: middle;
+  white-space: nowrap;
+}
+
 .ledger :global(th) { font-size: 0.75rem }
 .ledger :global(:is(th, td):first-child) { width: 2.75rem }
 .ledger :global(:is(tr, td)) { background: none; box-shadow: none }
 .replay { height: 1.625rem; min-height: 0; padding-inline: 0.25rem 0.5rem; font-weight: 700 }
 
-.count, .still { display: block; min-width: 1.75rem; border-radius: 5px; line-height: 1.3rem; text-align: center }
+.count, .still {
+  display: block;
+  min-width: 1.75rem;
+  border-radius: 5px;
+  line-height: 1.3rem;
+  text-align: center;
+}
+
 .count { background: color-mix(in srgb, var(--level) 25%, transparent) }
 .count.some { background: var(--level); color: var(--ink); font-weight: 700 }
 .still { color: var(--muted-foreground) }
-.fit { display: flex; align-items: center; justify-content: center; gap: 0.125rem; color: var(--good); font-weight: 600 }
+
+.fit {
+  display: flex;
+  align-items: center;
+  justify-content: center;
+  gap: 0.125rem;
+  color: var(--good);
+  font-weight: 600;
+}
+
 .fit.misfit { color: var(--primary-text) }
 
 /* A phone has no room for the speed and the spacing. The trace has them. */

@@ -4,18 +4,40 @@
 .rows { display: flex; gap: 1.125rem }
 
 figure { margin: 0 }
-figcaption { margin: 0 0 0.25rem; color: var(--muted-foreground); font-size: 0.8125rem; white-space: nowrap }
+
+figcaption {
+  margin: 0 0 0.25rem;
+  color: var(--muted-foreground);
+  font-size: 0.8125rem;
+  white-space: nowrap;
+}
+
 .bottles { display: flex; gap: 1px; font-size: 0.8125rem; font-weight: 700; text-align: center }
 .bottles div { width: min(2.125rem, calc(9.25rem / var(--slots))) }
 .bottles svg { display: block; width: 100% }
 
 .stars { display: grid; gap: 0.375rem; margin: 0; padding: 0; list-style: none }
-.stars li { display: flex; align-items: center; gap: 0.5rem; margin: 0; color: var(--muted-foreground); line-height: 1.2 }
+
+.stars li {
+  display: flex;
+  align-items: center;
+  gap: 0.5rem;
+  margin: 0;
+  color: var(--muted-foreground);
+  line-height: 1.2;
+}
+
 .stars small { display: block; color: var(--muted-foreground); font-size: 0.75rem }
 .stars .won { color: var(--foreground) }
 .star { display: flex }
 .star :global(svg) { width: 1.625rem; height: 1.625rem; stroke-width: 1.5 }
-.won .star :global(svg) { fill: #f2c14e; stroke: var(--gold); animation: pop 0.4s var(--delay, 0.3s) backwards }
+
+.won .star :global(svg) {
+  fill: #f2c14e;
+  stroke: var(--gold);
+  animation: pop 0.4s var(--delay, 0.3s) backwards;
+}
+
 .won:nth-child(2) { --delay: 0.55s }
 .won:nth-child(3) { --delay: 0.8s }
 

@@ -66,6 +66,8 @@ fn rows_of(size: Size, levels: [Level]) -> List<List<Level>> {
   if size == 0 { return [[]] }
   starts = rows_of(size - 1, levels)
   rows = starts.flat_map(start => levels.map(level => start + [level]))
+
+  // No row is missed, since each is a shorter row with one more bottle.
   prove every row: List<Level> {
     if row.size == size and row.all(level => levels.has(level)) { rows.has(row) }
   } by {

@@ -1,5 +1,5 @@
 import test_tabs { css, open_tab }
-import ./helpers { go_to, open_with }
+import ./helpers { go_to, open_with, rows }
 
 with test_tabs
 
@@ -22,6 +22,28 @@ test "a speed that's too high for the next road comes down to its limit" {
   expect tab.texts(css("#speed")) == ["3.0 m/s"] and tab.value("Speed") == "300"
   go_to(tab, "Night Run")
   expect tab.texts(css("#speed")) == ["4.8 m/s"] and tab.value("Speed") == "480"
+}
+
+// This is written out, so that it stays as the first version of the page saved it.
+const first_version_save = [
+  `{"game":{"road":"night","seed":3,"bottles":[{"id":1,"level":5},{"id":0,"level":3},`,
+  `{"id":2,"level":2},{"id":3,"level":3},{"id":4,"level":4},{"id":5,"level":5}],`,
+  `"heard":[{"speed":420,"spacing":"wide"}],"was_helped":false,"is_lifted":false},`,
+  `"waiting":[{"road":"dairy","seed":0,"bottles":[{"id":0},{"id":1},{"id":2}],`,
+  `"heard":[{"speed":150,"spacing":"close"}],"was_helped":true,"is_lifted":false}],`,
+  `"best":{"moor":2}}`,
+].join("")
+
+test "what the first version saved still means the same crates, traces and stars" {
+  tab = open_tab("/")
+  tab.store(:local, "progress", first_version_save)
+  tab.reload()
+  expect rows(tab) == ["1 4.2 m/s, 20 cm · ×1 ×2 ×1 ×2 5 fits"]
+  expect tab.is_visible("Moor Road 2 of 3 stars")
+  tab.click("Lift the cloth")
+  expect tab.texts(css("figure")) == ["Under the cloth 5 4 3 2 3 5", "Your guess 5 3 2 3 4 5"]
+  go_to(tab, "Dairy Lane")
+  expect rows(tab) == ["1 1.5 m/s, 10 cm · ×1 ×1 1"]
 }
 
 test "the page starts afresh if what's saved is damaged" {

@@ -4,7 +4,8 @@ import ./crate { is_same_or_mirrored, listen }
 import ./road { Road }
 import ./shaking { Crossing, Level }
 
-// A road and a seed always give the same crate.
+// A road and a seed always give the same crate. Links and saved games rely on that, so the packer
+// has to go on drawing the same numbers, and the roads have to keep their order.
 pub type Seed = Int where 0 <= it <= 999_999
 
 // Whatever other way the crate might have been packed, some crossing on offer would sound

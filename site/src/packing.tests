@@ -49,3 +49,20 @@ test "each road has plenty of fair crates, and only those are packed" {
 
   expect packed.size >= 10
 }
+
+// A link or a saved game holds only a road and a seed, so these can never change. Several of them
+// are repacked, both for being all alike and for having a twin.
+table shipped_crates(road: Road) -> Str {
+  :dairy   => "231 322 131 321 132 122 133 313 322 321 211 113"
+  :orchard => "2433 2441 3131 3332 2232 2443 2213 3331 1244 1123 1322 1421"
+  :moor    => "31342 22341 12123 41313 13321 41233 24233 34421 42124 34141 12333 43222"
+  :ridge   => "43221 11422 11145 22313 34353 31153 54245 54345 13555 22443 15444 53545"
+  :night   => "345111 335122 532223 543235 115342 223111 532223 314241 421154 244442 332444 444332"
+}
+
+test "a road and a seed mean the crate that they always have" {
+  road = each(Road.all)
+  seeds: List<Seed> = [0, 1, 2, 3, 4, 5, 6, 7, 8, 9, 4217, 999_999]
+  crates = seeds.map(seed => pack(road, seed).map(level => "{level}").join(""))
+  expect crates.join(" ") == shipped_crates(road)
+}

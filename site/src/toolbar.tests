@@ -30,6 +30,20 @@ test "a link gives a friend the same crate, and a reload doesn't bring it back" 
   expect friend.stored(:local, "progress") == saved
 }
 
+test "a link that's already been shared still leads to its crate" {
+  (code, crate) = each(
+    ("dairy-6", "1 3 3"),
+    ("orchard-0", "2 4 3 3"),
+    ("moor-4217", "1 2 3 3 3"),
+    ("ridge-999999", "5 3 5 4 5"),
+    ("night-3", "5 4 3 2 3 5"),
+  )
+  tab = open_tab("/?crate={code}")
+  fill_in(tab, List.filled(tab.count(css(".picker")), 1))
+  tab.click("Lift the cloth")
+  expect tab.texts(css(".slot text")).join(" ") == crate
+}
+
 test "a link asks before it replaces a crate that's under way" {
   tab = open_with(:dairy, [2, 1, 3])
   set_off(tab, 90, "Close")

@@ -22,10 +22,24 @@ pub type Game {
   claim every bottle in @bottles { (bottle.level else 1) <= @road.levels }
   claim every crossing in @heard { @road.offers(crossing) }
   claim if @is_lifted { @bottles.all(bottle => bottle.level is not none) }
+  claim every method { follows(old self, self) }
 
 pub Game is Json
 
+// No move swaps the crate, takes back a crossing or a hint, or changes a game whose cloth is off.
+spec fn follows(before: Game, after: Game) -> Bool {
+  after.road == before.road
+    and after.seed == before.seed
+    and before.heard.all(crossing => after.heard.has(crossing))
+    and (after.was_helped or not before.was_helped)
+    and (identical(after, before) or not before.is_lifted)
+}
+
 pub fn Game.new(road: Road, seed: Seed) -> Game {
+  claim result.road == road and result.seed == seed
+  claim result.heard.is_empty() and not result.was_helped and not result.is_lifted
+  claim every slot, bottle in result.bottles { bottle.id == slot and bottle.level is none }
+
   Game { road, seed, bottles: List.filled_by(road.slots, id => GuessBottle { id }) }
 }
 
@@ -49,6 +63,9 @@ pub fn Game.is_under_way(self) -> Bool {
 pub fn Game.cross(edit self, crossing: Crossing) {
   claim if old @is_lifted or old @heard.has(crossing) { identical(self, old self) }
   claim if not @is_lifted and @road.offers(crossing) { @heard.has(crossing) }
+  spec counts = not old @is_lifted and old @road.offers(crossing) and not old @heard.has(crossing)
+  claim @heard == if counts { old @heard + [crossing] } else { old @heard }
+  claim identical(self, Game { ..old self, heard: @heard })
 
   if @is_lifted or @heard.has(crossing) or not @road.offers(crossing) { return }
   @heard.push(crossing)
@@ -56,12 +73,19 @@ pub fn Game.cross(edit self, crossing: Crossing) {
 
 pub fn Game.note_help(edit self) {
   claim if old @is_lifted { identical(self, old self) }
+  claim if not old @is_lifted { identical(self, Game { ..old self, was_helped: true }) }
 
   if not @is_lifted { @was_helped = true }
 }
 
 pub fn Game.fill(edit self, id: Int, level: Level) {
   claim if old @is_lifted { identical(self, old self) }
+  claim identical(self, Game { ..old self, bottles: @bottles })
+  spec chosen = old @bottles.find_where(bottle => bottle.id == id)
+  claim every slot, bottle in old @bottles {
+    is_filled = chosen == slot and not @is_lifted and level <= @road.levels
+    @bottles[slot] == if is_filled { GuessBottle { id, level } } else { bottle }
+  }
 
   if @is_lifted or level > @road.levels { return }
   slot = @bottles.find_where(bottle => bottle.id == id) else return
@@ -71,10 +95,23 @@ pub fn Game.fill(edit self, id: Int, level: Level) {
 // Takes a bottle of the guess out of its slot and puts it in another. Those in between shift along.
 pub fn Game.move_bottle(edit self, from: Size, to: Size) {
   claim if old @is_lifted { identical(self, old self) }
+  claim identical(self, Game { ..old self, bottles: @bottles })
+  claim is_permutation(@bottles, old @bottles)
+  claim if @is_lifted or from >= @bottles.size or to >= @bottles.size {
+    @bottles == old @bottles
+  } else {
+    every slot, bottle in old @bottles { @bottles[slot_after_move(slot, from, to)] == bottle }
+  }
 
   if @is_lifted or from >= @bottles.size or to >= @bottles.size { return }
   bottle = @bottles.remove(from)
   @bottles.insert(to, bottle)
+}
+
+spec fn slot_after_move(slot: Int, from: Int, to: Int) -> Int {
+  if slot == from { return to }
+  if from < slot <= to { return slot - 1 }
+  if to <= slot < from { slot + 1 } else { slot }
 }
 
 // The cloth stays on until there's a whole guess.
@@ -87,7 +124,24 @@ pub fn Game.lift_cloth(edit self) {
 // A game earns a star for each of these that's true.
 pub data Verdict { is_right: Bool, is_certain: Bool, is_thrifty: Bool }
 
-pub fn Verdict.stars(self) -> Int { [@is_right, @is_certain, @is_thrifty].count(it => it) }
+pub fn Verdict.stars(self) -> Int {
+  claim result == one_if(@is_right) + one_if(@is_certain) + one_if(@is_thrifty)
+
+  [@is_right, @is_certain, @is_thrifty].count(it => it)
+}
+
+spec fn one_if(is_won: Bool) -> Int {
+  if is_won { 1 } else { 0 }
+}
+
+// Nothing but the crate and its mirror image would have sounded the same on every crossing made.
+spec fn leaves_no_doubt(game: Game, crate: [Level]) -> Bool {
+  every other: List<Level> {
+    if game.road.allows(other) and other != crate and other != crate.reversed() {
+      any crossing in game.heard { listen(other, crossing) != listen(crate, crossing) }
+    }
+  }
+}
 
 // How the guess compares with the crate, once the cloth is off.
 pub fn Game.verdict(self, crate: [Level]) -> Verdict? {
@@ -96,12 +150,29 @@ pub fn Game.verdict(self, crate: [Level]) -> Verdict? {
     verdict.is_right == (guess == crate or guess == crate.reversed())
   }
 
+  claim if result is some(verdict) {
+    verdict.is_certain == (verdict.is_right and leaves_no_doubt(self, crate))
+  }
+
+  claim if result is some(verdict) {
+    verdict.is_thrifty == (verdict.is_certain and @heard.size <= @road.par and not @was_helped)
+  }
+
   if not @is_lifted { return none }
   guess = try @guess()
   is_right = is_same_or_mirrored(guess, crate)
   is_certain = is_right and deduction.is_certain(@road, crate, @heard)
   is_thrifty = is_certain and @heard.size <= @road.par and not @was_helped
   Verdict { is_right, is_certain, is_thrifty }
+}
+
+// Luck can't win more than one star: while some other arrangement fits every trace, a guess is at
+// best right.
+pub proof fn luck_wins_one_star(game: Game, crate: [Level], other: [Level]) {
+  require game.road.allows(other) and other != crate and other != crate.reversed()
+  require sound_alike(other, crate, game.heard)
+
+  claim if game.verdict(crate) is some(verdict) { verdict.stars() <= 1 }
 }
 
 // Nobody loses by bad luck: a guess that fits every crossing on offer is always accepted.

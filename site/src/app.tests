@@ -1,5 +1,6 @@
 import test_tabs { css, open_tab }
-import ./helpers { go_to, open_with, rows }
+import ./helpers { fill_in, go_to, open_with, rows, set_off }
+import ./road { Road }
 
 with test_tabs
 
@@ -12,6 +13,24 @@ test "each road has its own levels, and the chosen road is remembered" {
   tab.reload()
   expect tab.texts(css(selected_road)) == ["Night Run"]
   expect tab.count(css(".hump")) == 5
+}
+
+test "every road keeps its own game while the others are played" {
+  tab = open_tab("/")
+  var ledgers = List<List<Text>>()
+  for index, road in Road.all {
+    go_to(tab, road.title)
+    set_off(tab, 60 + 30 * index, "Medium")
+    fill_in(tab, [road.levels])
+    tab.reload()
+    expect rows(tab).size == 1
+    ledgers.push(rows(tab))
+  }
+
+  for road in [Road.moor, :dairy, :night, :orchard, :ridge, :dairy] {
+    go_to(tab, road.title)
+    expect rows(tab) == ledgers[Int(road)] and tab.is_checked("Bottle 1, level {road.levels}")
+  }
 }
 
 test "a speed that's too high for the next road comes down to its limit" {

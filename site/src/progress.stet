@@ -9,13 +9,27 @@ pub data Progress { game: Game, waiting: List<Game> = [], best: Map<Text, Int> =
 
 pub Progress is Json
 
+// The game that the player would find on this road, if it has been opened.
+spec fn game_on(progress: Progress, road: Road) -> Game? {
+  if progress.game.road == road { return progress.game }
+  progress.waiting.last_where(game => game.road == road)
+}
+
 // Sets the present game aside, and takes up the one on `road`. If that has none, `seed` starts one.
 pub fn Progress.go_to(edit self, road: Road, seed: Seed) {
   claim @game.road == road
   claim @game == old @game or @waiting.has(old @game)
+  claim @game == (game_on(old self, road) else Game(road, seed))
+  claim identical(@best, old @best)
+  claim old @game.road == road or @waiting.all(game => game.road != road)
+
+  // Changing roads never loses or alters the game on another.
+  claim every other: Road {
+    other == road or game_on(self, other) == game_on(old self, other)
+  }
 
   if @game.road == road { return }
-  next = @waiting.first_where(game => game.road == road) else Game(road, seed)
+  next = @waiting.last_where(game => game.road == road) else Game(road, seed)
   @waiting.retain(game => game.road != road)
   @waiting.push(replace(edit @game, next))
 }
@@ -26,10 +40,29 @@ pub fn Progress.lift_cloth(edit self) {
   // A worse game never takes stars away.
   claim every road: Road { @stars_on(road) >= old @stars_on(road) }
 
+  // The guess is judged against this game's own crate, and its stars count for this road alone.
+  claim every road: Road {
+    if road == @game.road and @game.verdict(pack(road, @game.seed)) is some(verdict) {
+      @stars_on(road) == max(old @stars_on(road), verdict.stars())
+    } else {
+      @stars_on(road) == old @stars_on(road)
+    }
+  }
+
+  claim @game.is_lifted == (old @game.guess() is not none)
+  claim @game.road == old @game.road and @game.seed == old @game.seed
+  claim @game.bottles == old @game.bottles and @game.heard == old @game.heard
+  claim @game.was_helped == old @game.was_helped
+  claim @waiting == old @waiting
+
   @game.lift_cloth()
   verdict = @game.verdict(pack(@game.road, @game.seed)) else return
   @best[@game.road.name] = max(@stars_on(@game.road), verdict.stars())
 }
 
 // Throws the present game away, for a new crate on the same road.
-pub fn Progress.repack(edit self, seed: Seed) { @game = Game(@game.road, seed) }
+pub fn Progress.repack(edit self, seed: Seed) {
+  claim identical(self, Progress { ..old self, game: Game(old @game.road, seed) })
+
+  @game = Game(@game.road, seed)
+}

@@ -1,3 +1,5 @@
+import ./game { Game }
+import ./helpers { fair_crates }
 import ./packing { Seed, pack }
 
 const only_one = Crossing { speed: 60, spacing: :close }
@@ -32,6 +34,52 @@ test "each suggestion rules something out, until one arrangement is left" {
 
     expect count_possible(road, crate, heard) == 1
   }
+}
+
+// Tries each choice of up to `left` more crossings on a group of arrangements that have sounded
+// alike so far, and strikes off every crate that some choice leaves on its own.
+fn strike_off(
+  edit unsettled: Set<List<Level>>,
+  group: [List<Level>],
+  choices: [Crossing],
+  left: Int,
+) {
+  if group.size == 1 { _ = unsettled.swap_remove(group[0]) }
+  for index, crossing in choices {
+    if left == 0 or not group.any(crate => unsettled.has(crate)) { return }
+    var parts = Map<Reading, List<List<Level>>>()
+    for crate in group { parts.get_or_insert(listen(crate, crossing), []).push(crate) }
+    for _, part in parts {
+      strike_off(edit unsettled, part, choices[index + 1..], left - 1)
+    }
+  }
+}
+
+test "every crate that can be packed can be made certain within par" {
+  set_time_limit(120s)
+  road = each(Road.all)
+  fair = fair_crates(road)
+  one_way_around = road.arrangements().filter(crate => crate <= crate.reversed())
+  var unsettled = Set.of(one_way_around.filter(crate => fair.has(crate)))
+  strike_off(edit unsettled, one_way_around, distinct_crossings(road), road.par)
+  expect unsettled.size == 0
+}
+
+// The test above may pick its crossings by luck. This listener goes only by what's been heard.
+test "a careful listener wins all three stars on at least 18 of a road's first 20 crates" {
+  set_time_limit(120s)
+  road = each(Road.all)
+  var wins = 0
+  for seed in 0..20 {
+    crate = pack(road, seed)
+    var game = Game(road, seed)
+    while most_telling(road, crate, game.heard) is some(crossing) { game.cross(crossing) }
+    for id, level in still_possible(road, crate, game.heard)[0] { game.fill(id, level) }
+    game.lift_cloth()
+    if game.verdict(crate)?.stars() == 3 { wins += 1 }
+  }
+
+  expect wins >= 18
 }
 
 test "every wrong guess has a crossing that gives it away" (seed: Seed) {

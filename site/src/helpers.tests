@@ -1,10 +1,30 @@
 import json
 import test_tabs { BrowserTab, css, open_blank_tab, wait }
+import ./crate { Reading, listen }
 import ./game { Game }
 import ./packing { pack }
 import ./progress { Progress }
 import ./road { Road }
 import ./shaking { Level }
+
+// Groups the arrangements by all that can be heard of them. A crate is fair if it shares its group
+// with nothing but its mirror image.
+pub fn fair_crates(road: Road) -> Set<List<Level>> {
+  var groups = Map<List<Reading>, List<List<Level>>>()
+  crossings = road.crossings()
+  for crate in road.arrangements() {
+    groups.get_or_insert(crossings.map(it => listen(crate, it)), []).push(crate)
+  }
+
+  var fair = Set<List<Level>>()
+  for _, group in groups {
+    if group.size == 1 or (group.size == 2 and group[0] == group[1].reversed()) {
+      for crate in group { fair.add(crate) }
+    }
+  }
+
+  fair
+}
 
 // Opens the page with this crate under the cloth.
 pub fn open_with(road: Road, crate: [Level]) -> BrowserTab {

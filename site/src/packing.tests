@@ -1,28 +1,9 @@
-import ./crate { Reading }
+import ./helpers { fair_crates }
 
 test "a crate has a twin if the same pairs of bottles can be chained in another order" {
   expect has_twin(:moor, [1, 1, 1, 2, 1])
   expect has_twin(:moor, [1, 2, 3, 1, 4])
   expect not has_twin(:moor, [2, 1, 1, 1, 1])
-}
-
-// Groups the arrangements by all that can be heard of them. A crate is fair if it shares its group
-// with nothing but its mirror image.
-fn fair_crates(road: Road) -> Set<List<Level>> {
-  var groups = Map<List<Reading>, List<List<Level>>>()
-  crossings = road.crossings()
-  for crate in road.arrangements() {
-    groups.get_or_insert(crossings.map(it => listen(crate, it)), []).push(crate)
-  }
-
-  var fair = Set<List<Level>>()
-  for _, group in groups {
-    if group.size == 1 or (group.size == 2 and group[0] == group[1].reversed()) {
-      for crate in group { fair.add(crate) }
-    }
-  }
-
-  fair
 }
 
 // These leave out mirror images, and came from a separate model of the rules.

@@ -44,6 +44,11 @@ test "the bottles and the clinks can be counted from the sound alone" {
     == ". . . . ."
 }
 
+test "the lowest note can be told from those that sound with it" {
+  expect transcribe(sound_of(:orchard, [4, 1, 2, 3], Crossing { speed: 300, spacing: :wide }), 7)
+    == "1 2 3 4 ! ! !"
+}
+
 test "the busiest crossing is loud enough to hear, and doesn't distort" {
   samples = sound_of(:night, [4, 4, 3, 3, 5, 5], Crossing { speed: 480, spacing: :wide })
   peak = samples.map(sample => F64(sample).abs()).max() else 0.0

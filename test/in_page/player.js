@@ -1,0 +1,37 @@
+// What a player can do. Controls are found by their labels, as in a page test.
+window.player = (() => {
+  // This is kept, since another helper may replace the page's timers.
+  const realTimeout = window.setTimeout.bind(window);
+  const pause = (ms) => new Promise((resolve) => realTimeout(resolve, ms));
+
+  const find = (label) =>
+    [...document.querySelectorAll("button, input")].find(
+      (control) => (control.ariaLabel ?? control.textContent).trim() === label,
+    );
+
+  async function until(condition) {
+    const deadline = new Date().getTime() + 60_000;
+    while (!condition()) {
+      if (new Date().getTime() > deadline) throw new Error(`Gave up waiting for ${condition}`);
+      await pause(10);
+    }
+  }
+
+  async function click(label) {
+    const control = find(label);
+    if (!control || control.disabled) throw new Error(`${label} can't be clicked`);
+    control.click();
+    await pause(0);
+  }
+
+  async function choose(speed, spacing) {
+    find("Speed").value = speed;
+    find("Speed").dispatchEvent(new Event("input", { bubbles: true }));
+    await click(spacing);
+  }
+
+  // The page takes a link's code out of the address once it has opened that crate.
+  const arrive = () => until(() => location.search === "" && find("Speed"));
+
+  return { pause, find, until, click, choose, arrive };
+})();

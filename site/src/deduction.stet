@@ -28,9 +28,38 @@ pub fn is_certain(road: Road, crate: [Level], heard: [Crossing]) -> Bool {
 // The crossing that's likely to leave the fewest arrangements, or none if there's no more to learn.
 // It goes only by what's been heard, so the choice gives nothing else away.
 pub fn most_telling(road: Road, crate: [Level], heard: [Crossing]) -> Crossing? {
+  claim if is_certain(road, crate, heard) { result is none }
+  claim if result is some(crossing) { road.offers(crossing) }
+
   if is_certain(road, crate, heard) { return none }
   possible = still_possible(road, crate, heard)
   distinct_crossings(road).min_by(crossing => confusion(possible, crossing))
+}
+
+// Neither the hint nor the count of arrangements says more than the crossings have. Any other crate
+// that would have sounded the same so far gets the same hint and the same count.
+pub proof fn advice_gives_nothing_away(
+  road: Road,
+  crate: [Level],
+  other: [Level],
+  heard: [Crossing],
+) {
+  require road.allows(crate) and road.allows(other) and sound_alike(crate, other, heard)
+
+  claim most_telling(road, crate, heard) == most_telling(road, other, heard)
+  claim count_possible(road, crate, heard) == count_possible(road, other, heard)
+
+  prove every guess: List<Level> {
+    sound_alike(guess, crate, heard) == sound_alike(guess, other, heard)
+  }
+
+  proof filter_same(
+    road.arrangements(),
+    it => sound_alike(it, crate, heard),
+    it => sound_alike(it, other, heard),
+  )
+  prove still_possible(road, crate, heard) == still_possible(road, other, heard)
+  prove is_certain(road, crate, heard) == is_certain(road, other, heard)
 }
 
 // How many pairs of these arrangements the crossing can't tell apart.
@@ -42,9 +71,13 @@ fn confusion(possible: [List<Level>], crossing: Crossing) -> Int {
 
 // Crossings that shake the same levels tell the same story, so this keeps the loudest of each kind.
 fn distinct_crossings(road: Road) -> List<Crossing> {
+  claim every crossing in result { road.offers(crossing) }
+
   levels = road.all_levels()
   var kinds = Map<List<Level>, Crossing>()
   for crossing in road.crossings().sorted_by(it => levels.sum(level => Int(it.strength(level)))) {
+    invariant every _, kept in kinds { road.offers(kept) }
+
     kinds[road.shaken_by(crossing)] = crossing
   }
 

@@ -20,6 +20,19 @@ test "each crossing narrows down the arrangements" {
   expect is_certain(:dairy, crate, [one_and_two, two_and_three])
 }
 
+test "the page counts one arrangement exactly when the Certain star is there to be won" (
+  seed: Seed,
+  choices: List<u8>,
+) {
+  crate = pack(:moor, seed)
+  crossings = Road.moor.crossings()
+  var heard = List<Crossing>()
+  for choice in choices[..min(choices.size, 8)] {
+    heard.push(crossings[Int(choice) % crossings.size])
+    expect (count_possible(:moor, crate, heard) == 1) == is_certain(:moor, crate, heard)
+  }
+}
+
 test "each suggestion rules something out, until one arrangement is left" {
   set_time_limit(120s)
   road = each(Road.all)

@@ -14,6 +14,18 @@ pub fn fit_of(guess: [Level], crate: [Level], crossing: Crossing) -> Fit {
   :fits
 }
 
+// Trying guesses against a crossing tells no more about the crate than its reading did.
+pub proof fn fit_gives_nothing_away(
+  guess: [Level],
+  crate: [Level],
+  other: [Level],
+  crossing: Crossing,
+) {
+  require listen(crate, crossing) == listen(other, crossing)
+
+  claim fit_of(guess, crate, crossing) == fit_of(guess, other, crossing)
+}
+
 test "a guess can have the wrong bottles, or the right ones in the wrong order" {
   crossing = Crossing { speed: 90, spacing: :close }
   expect fit_of([1, 2, 3], [2, 1, 3], crossing) == :fits

@@ -30,8 +30,13 @@ window.player = (() => {
     await click(spacing);
   }
 
+  async function goTo(road) {
+    [...document.querySelectorAll("[role=tab]")].find((it) => it.textContent.includes(road)).click();
+    await pause(0);
+  }
+
   // The page takes a link's code out of the address once it has opened that crate.
   const arrive = () => until(() => location.search === "" && find("Speed"));
 
-  return { pause, find, until, click, choose, arrive };
+  return { pause, find, until, click, choose, goTo, arrive };
 })();

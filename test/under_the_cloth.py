@@ -1,0 +1,87 @@
+#!/usr/bin/env python3
+"""Checks that the page gives away no more of a covered crate than its crossings have told.
+
+It plays the same game on two crates that differ in every slot, but that sound alike on the
+crossings made. Every frame's whole markup, and every sound's samples, have to be the same.
+"""
+import os
+import sys
+
+sys.dont_write_bytecode = True
+from chromium import open_browser
+
+# Two crates, two speeds at which they sound alike over close bars, and one at which they don't.
+PAIRS = [
+    ("night-25", "night-35", 90, 120, 180),  # 4 2 2 4 1 4 and 5 3 1 3 2 2
+    ("night-4", "night-36", 210, 270, 60),  # 1 1 5 3 4 2 and 2 5 2 1 3 4
+    ("night-8", "night-20", 270, 300, 120),  # 4 2 1 1 5 4 and 5 3 2 4 4 2
+]
+
+
+def click(label, seconds=0.2):
+    return f"player.click('{label}').then(() => camera.roll({seconds}))"
+
+
+def drive(speed, seconds):
+    return f"player.choose({speed}, 'Close').then(() => {click('Drive over the grid', seconds)})"
+
+
+def game(first_speed, second_speed):
+    """Uses every control that could tell something about the crate, short of lifting the cloth."""
+    return [
+        "camera.roll(0.2)",
+        click("Hint"),
+        click("Ask"),
+        drive(first_speed, 6),
+        click("Hint"),
+        *[click(f"Bottle {slot}, level {level}") for slot, level in enumerate("122345", 1)],
+        click("Test-drive my guess", 2),
+        drive(second_speed, 2),
+        click("Replay crossing 1", 2),
+        "player.goTo('Dairy Lane').then(() => camera.roll(0.2))",
+        "player.goTo('Night Run').then(() => camera.roll(0.2))",
+        click("Replay crossing 2", 6),
+        click("Hint"),
+        click("Lift the cloth"),
+        click("Keep thinking"),
+        click("New crate"),
+        click("Cancel"),
+        click("How to play"),
+        click("Got it"),
+    ]
+
+
+def film(browser, code, steps):
+    with browser.tab(f"/?crate={code}", "camera.js") as run:
+        run("player.arrive()")
+        return [run(f"{step}.then(camera.develop)") for step in steps]
+
+
+def first_difference(shots, other_shots):
+    one, other = "\n".join(shots), "\n".join(other_shots)
+    at = max(len(os.path.commonprefix([one, other])) - 100, 0)
+    return f"{one[at:at + 200]!r} against {other[at:at + 200]!r}"
+
+
+def sounds(shots):
+    return [shot for shot in shots if shot.startswith("A sound")]
+
+
+def frames(shots):
+    return [shot for shot in shots if shot.startswith("<html")]
+
+
+with open_browser() as browser:
+    for code, other_code, first_speed, second_speed, telling_speed in PAIRS:
+        steps = game(first_speed, second_speed)
+        (*one, told), (*other, other_told) = (
+            film(browser, it, [*steps, drive(telling_speed, 3)]) for it in (code, other_code)
+        )
+        for step, shots, other_shots in zip(steps, one, other):
+            assert shots == other_shots, (
+                f"{step} tells {code} from {other_code}: {first_difference(shots, other_shots)}"
+            )
+
+        # A camera that missed everything would get this far too.
+        assert sounds(told) != sounds(other_told) and frames(told) != frames(other_told)
+        print(f"{code} and {other_code} look and sound the same, until a crossing tells them apart.")

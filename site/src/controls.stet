@@ -38,7 +38,7 @@ action give_hint() {
     if not is_sure or session.game != before { return }
   }
 
-  session.note_help()
+  if not session.note_help() { return }
   session.choose(crossing)
   toasts.show("Try shaking {words.levels(session.road.shaken_by(crossing))}. The controls are set.")
 }

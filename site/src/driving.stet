@@ -47,8 +47,7 @@ fn is_first_hearing(crossing: Crossing) -> Bool {
 
 pub fn cross(crossing: Crossing) {
   errand: Errand = if @finished.has(crossing) { :replay } else { :first_hearing }
-  session.note_crossing(crossing)
-  drive(plan_run(errand, crossing, session.crate))
+  if session.note_crossing(crossing) { drive(plan_run(errand, crossing, session.crate)) }
 }
 
 // This costs nothing, since it tells nothing about the covered crate.

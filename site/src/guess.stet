@@ -58,7 +58,7 @@ action lift_cloth() {
   }
 
   driving.stop()
-  session.lift_cloth()
+  if not session.lift_cloth() { return }
   speaker.play(synth.melody(session.crate), delay: 0.3)
   Window.focus("verdict")
 }

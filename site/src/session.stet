@@ -44,14 +44,25 @@ pub fn move_on_to(road: Road) {
 
 pub fn repack() { load_crate(new_seed()) }
 
-pub fn load_crate(next: Seed) { @saved.change(it => it.repack(next)) }
+pub fn load_crate(next: Seed) { _ = play((edit it) => it.repack(next)) }
 
-pub fn note_crossing(crossing: Crossing) { @saved.change(it => it.game.cross(crossing)) }
+pub fn note_crossing(crossing: Crossing) -> Bool { play((edit it) => it.game.cross(crossing)) }
 
-pub fn note_help() { @saved.change(it => it.game.note_help()) }
+pub fn note_help() -> Bool { play((edit it) => it.game.note_help()) }
 
-pub fn fill(id: Int, level: Level) { @saved.change(it => it.game.fill(id, level)) }
+pub fn fill(id: Int, level: Level) { _ = play((edit it) => it.game.fill(id, level)) }
 
-pub fn move_bottle(from: Size, to: Size) { @saved.change(it => it.game.move_bottle(from, to)) }
+pub fn move_bottle(from: Size, to: Size) { _ = play((edit it) => it.game.move_bottle(from, to)) }
 
-pub fn lift_cloth() { @saved.change(it => it.lift_cloth()) }
+pub fn lift_cloth() -> Bool { play((edit it) => it.lift_cloth()) and @game.is_lifted }
+
+// Makes a move in the game that the player can see. A tab that was frozen may have missed another's
+// moves, and then it only catches up, and this returns false.
+fn play(move: pure fn(edit Progress)) -> Bool {
+  shown = @game
+  @saved.change(it => {
+    if it.game != shown { return false }
+    move(edit it)
+    true
+  })
+}

@@ -61,3 +61,15 @@ test "a bottle rings as it's filled, and the crate plays its tune as the cloth c
   tab.click("Lift the cloth")
   expect sounds() == ["3", "1", "2", "213"]
 }
+
+test "the crate's tune isn't played if its cloth stays on"
+    with test_tabs, Speaker = FakeSpeaker {} {
+  tab = open_with(:dairy, [2, 1, 3])
+  unfilled = tab.stored(:local, "progress")
+  fill_in(tab, [3, 3, 3])
+
+  // Another tab starts this crate afresh, while this one is frozen.
+  tab.store(:local, "progress", unfilled, is_heard: false)
+  tab.click("Lift the cloth")
+  expect tab.is_disabled("Lift the cloth") and sounds() == ["3", "3", "3"]
+}

@@ -18,6 +18,9 @@ const config = site.Config { base: "./" }
 
 with Speaker = WebAudio {}
 
+// No sound goes around the mute button.
+claim never uses Speaker.play except [speaker.play]
+
 view Page() {
   <div class="page">
     <header class="masthead">

@@ -1,6 +1,8 @@
 import test_tabs { BrowserTab, css, open_tab, wait }
-import ./helpers { drive, fill_in, open_with, set_off, tally }
+import ./helpers { drive, fill_in, go_to, open_with, rows, set_off, tally }
 import ./packing { pack }
+import ./road { Road }
+import ./shaking { Crossing }
 
 with test_tabs
 
@@ -20,6 +22,27 @@ test "the forecast and the dial follow the speed and the spacing" {
   expect tab.texts(css("#forecast")) == ["6 bumps a second shakes levels 1 and 2"]
   expect tab.count(css(".hump.shaken")) == 2
   expect tab.attribute(css(".hump.level-2"), "d") == "M 48 88 Q 288 -36 528 88"
+}
+
+// A crate is only fair if the player can make each crossing that the packer counted on.
+test "the controls reach just the crossings that each road offers" {
+  set_time_limit(120s)
+  tab = open_tab("/")
+  for road in Road.all {
+    go_to(tab, road.title)
+    tab.press_in("Speed", "home")
+    var speeds = List<Text>()
+    while not speeds.has(tab.value("Speed")) {
+      speeds.push(tab.value("Speed"))
+      tab.press("right")
+    }
+
+    expect speeds == Set.of(road.crossings().map(it => "{it.speed}")).keys()
+    for spacing in Spacing.all {
+      set_off(tab, road.top_speed, spacing.label)
+      expect rows(tab)[0].contains(words.settings(Crossing { speed: road.top_speed, spacing }))
+    }
+  }
 }
 
 test "the forecast warns of a crossing that's too fast" {

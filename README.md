@@ -9,6 +9,7 @@ It's written in Stet, whose pages are experimental. It has been tried only in Ch
 
     stet run --watch    # serves it at http://127.0.0.1:8080
     stet test           # runs the tests, most of the page's in Chromium
+    stet test --scripts # also runs the scripts in test/, which need Python 3 and Chromium
     stet prove          # proves the claims
     stet release        # writes the site to site/dist, which works in any folder
 
@@ -41,15 +42,47 @@ These are proved, for every input:
   crates, is only tested.
 - **A guess is accepted exactly if it's the crate or its mirror image.** So once every crossing has
   been made, a guess that fits them all can't be refused.
-- **The check behind the Certain star** passes exactly when no other arrangement fits the crossings
-  made. Awarding the stars, and the count of arrangements on the page, are only tested.
-- **Lifting the cloth never lowers a road's best stars.** After it, crossings, hints and edits to the
-  guess leave the game as it was.
+- **Each star is given exactly when it's earned.** Certain is for a right guess when no other
+  arrangement fits the crossings made. Thrifty is for Certain within par and with no hint. So luck
+  wins one star at most.
+- **Each move changes only what it should.** A new crossing is added once. Filling sets one bottle's
+  level, and moving a bottle shifts only those in between. No move swaps the crate or takes back a
+  crossing or a hint, and none changes a game whose cloth is off.
+- **No road's game or stars are lost to another's.** Changing roads keeps every game as it was, and a
+  new crate replaces only the present one. Lifting the cloth scores the guess against that game's
+  own crate, and keeps the better of those stars and the road's best.
+- **The hint, the count of arrangements and a guess's fit give nothing away.** Each is the same for
+  any two crates that have sounded alike so far. A hint is always a crossing on offer. That it's a
+  useful one, and that the count is right, are only tested.
 
-The rest is only tested: the hints, the timing of the notes, that the bottles and clinks can be
-counted from the synthesized samples, and all that the page draws, saves and does. That includes
-passing the right crate to the rules, and offering the same crossings that the packer counted on.
-No test listens to the browser's real output.
+The proofs stop at those rules. That the page hands them the right crate and crossings, and shows
+and saves their answers, is only tested. The compiler checks that every call to the speaker goes by
+way of the mute check. A saved game is checked as it's read, and if it doesn't suit its road, the
+page starts afresh.
+
+These are tested on every case:
+
+- **Every crossing can be counted from its sound.** test/every_sound.stet synthesizes all 8,657, and
+  reads each back from the samples alone. Its listener is a program that knows the tempo and the
+  pitches. No person's ear has been tried.
+- **Par is within reach.** Every crate that can be packed has a set of crossings, no more than par,
+  that makes it certain. Finding them can take luck (see below).
+- **Each crossing shakes the levels that it always has,** and each road's controls reach just the
+  speeds and spacings that the packer counted on.
+
+These are tested on examples:
+
+- **The page is heard.** test/real_sound.py records what the built page sends to Chromium's audio
+  output, counts two crossings from it, and tries Mute and a suspended sound.
+- **Nothing drawn or sounded under the cloth tells more than the crossings have.**
+  test/under_the_cloth.py plays one game on three pairs of crates that sound alike, and compares all
+  of the markup at five frames a second, and every sound. This isn't secrecy, since the seed in a
+  link or a saved game gives the crate to anyone who runs the packer.
+- **A link or a saved game always means the same crate.** Twelve seeds on each road are pinned, along
+  with a link to each road and a game as the first version saved it.
+- **A move counts only in the game that the player can see.** A tab that has missed another's moves
+  catches up at its next move, and drops that move.
+- The timing of the notes, and the rest of what the page draws, saves and does.
 
 ## What the brief left open
 
@@ -57,6 +90,9 @@ No test listens to the browser's real output.
   Otherwise one or two crossings would give the crate away.
 - There's no limit on crossings, so "the available crossings" are all that a road's controls can be
   set to. Repeating one is free. There's one guess.
+- Par can take luck on the last two roads. By a one-off search, the best method that goes only by
+  what's been heard needs up to 8 crossings on Ridge Pass and 9 on Night Run, where par is 6 and 7.
+  On the other roads, a method that always makes par exists.
 - Levels can repeat, but a crate whose bottles are all alike is repacked. The count of arrangements
   still includes such crates, and those that would be repacked for having a twin.
 - Fuller bottles rattle at faster rates and sound higher notes. The physics is a game's, and the
@@ -64,7 +100,8 @@ No test listens to the browser's real output.
 
 ## The code
 
-It's all in site/src.
+It's all in site/src, with its tests. The scripts in test/ open the built page through
+test/chromium.py, and put the helpers in test/in_page into it.
 
 | | Files |
 |-|-|

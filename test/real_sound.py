@@ -56,9 +56,10 @@ with open_browser() as browser, browser.tab("/?crate=night-3", "microphone.js") 
     run("player.click('Drive over the grid')")
     assert any(run("microphone.record(microphone.now(), 1)")), "The replay is silent"
     run("player.click('Mute')")
-    assert not any(run("microphone.record(microphone.now() + microphone.rate / 10, 1)"))
+    after_mute = run("microphone.record(microphone.now() + microphone.rate / 10, 1)")
+    assert not any(after_mute), "The crossing goes on after Mute"
     run("player.click('Drive over the grid')")
-    assert not any(run("microphone.record(microphone.now(), 1.5)"))
+    assert not any(run("microphone.record(microphone.now(), 1.5)")), "A muted page makes a sound"
     print("Mute cuts a crossing short, and keeps the next one silent.")
 
     run("player.click('Mute')")

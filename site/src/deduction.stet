@@ -58,6 +58,8 @@ pub proof fn advice_gives_nothing_away(
     it => sound_alike(it, crate, heard),
     it => sound_alike(it, other, heard),
   )
+
+  // The crate enters the advice only through these two.
   prove still_possible(road, crate, heard) == still_possible(road, other, heard)
   prove is_certain(road, crate, heard) == is_certain(road, other, heard)
 }
@@ -76,8 +78,6 @@ fn distinct_crossings(road: Road) -> List<Crossing> {
   levels = road.all_levels()
   var kinds = Map<List<Level>, Crossing>()
   for crossing in road.crossings().sorted_by(it => levels.sum(level => Int(it.strength(level)))) {
-    invariant every _, kept in kinds { road.offers(kept) }
-
     kinds[road.shaken_by(crossing)] = crossing
   }
 

@@ -59,6 +59,16 @@ test "a guess that the traces rule out gets a warning, and then an explanation" 
   expect tab.texts(css(".slot.shaking text")) == ["2", "3"]
 }
 
+test "a guess that the last trace rules out gets a warning while the truck is still braking" {
+  tab = open_with(:dairy, [2, 1, 3])
+  fill_in(tab, [1, 3, 2])
+  set_off(tab, 90, "Close")
+  wait(3200ms)
+  expect lanes(tab, "Crossing 1") == ["Level 1 1 bottle", "Level 2 1 bottle", "Clinks 1 pair"]
+  tab.click("Lift the cloth")
+  expect tab.is_visible("You get one guess. It doesn't fit crossing 1.")
+}
+
 test "a yes to the warning doesn't open a crate that another tab has swapped in" {
   first = open_settled()
   fill_in(first, [1, 2, 3])

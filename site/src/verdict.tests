@@ -69,6 +69,31 @@ test "a guess that the last trace rules out gets a warning while the truck is st
   expect tab.is_visible("You get one guess. It doesn't fit crossing 1.")
 }
 
+// The ledger that's left once the cloth is off is the judge of whether a warning was due.
+test "whenever the cloth is lifted, there's a warning exactly if a crossing rules the guess out" {
+  set_time_limit(120s)
+  tab = open_with(:dairy, [2, 1, 3])
+  set_off(tab, 90, "Close")
+
+  // One guess fits both crossings, and the other only the first.
+  fill_in(tab, each([3, 1, 2], [1, 2, 3]))
+  set_off(tab, 150, "Close")
+  match each("setting off", "on the grid", "braking", "at rest", "a replay", "a test drive") {
+    "setting off" => {}
+    "on the grid" => wait(1500ms)
+    "braking" => wait(3200ms)
+    "at rest" => wait(6s)
+    "a replay" => tab.click("Replay crossing 2")
+    else => tab.click("Test-drive my guess")
+  }
+
+  tab.click("Lift the cloth")
+  was_warned = tab.is_visible("Lift the cloth anyway?")
+  if was_warned { tab.click("Lift it") }
+  expect tab.count(css("#verdict")) == 1 and tab.count(css(".fit")) == 2
+  expect was_warned == (tab.count(css(".misfit")) > 0)
+}
+
 test "a yes to the warning doesn't open a crate that another tab has swapped in" {
   first = open_settled()
   fill_in(first, [1, 2, 3])

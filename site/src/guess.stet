@@ -46,6 +46,8 @@ fn advice() -> Text {
 action lift_cloth() {
   skip if running
 
+  // A crossing that's still being heard counts in the verdict, so it has to count in the warning.
+  driving.stop()
   if not @misfits.is_empty() {
     before = session.game
     is_sure = await dialog.confirm(
@@ -57,7 +59,6 @@ action lift_cloth() {
     if not is_sure or session.game != before { return }
   }
 
-  driving.stop()
   if not session.lift_cloth() { return }
   speaker.play(synth.melody(session.crate), delay: 0.3)
   Window.focus("verdict")

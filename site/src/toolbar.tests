@@ -1,4 +1,4 @@
-import test_tabs { css, open_tab }
+import test_tabs { BrowserTab, css, open_tab }
 import ./helpers { fill_in, lanes, open_with, rows, set_off }
 
 with test_tabs
@@ -28,6 +28,18 @@ test "a link gives a friend the same crate, and a reload doesn't bring it back" 
   saved = friend.stored(:local, "progress")
   friend.reload()
   expect friend.stored(:local, "progress") == saved
+}
+
+fn copy_link_in(tab: BrowserTab) -> Text {
+  tab.click("Copy a link to this crate")
+  tab.copied() else panic("the test browser lets a page copy")
+}
+
+test "a first crate that's been shared is still there after a reload" {
+  tab = open_tab("/")
+  shared = copy_link_in(tab)
+  tab.reload()
+  expect copy_link_in(tab) == shared
 }
 
 test "a link that's already been shared still leads to its crate" {

@@ -42,6 +42,32 @@ test "a first crate that's been shared is still there after a reload" {
   expect copy_link_in(tab) == shared
 }
 
+test "whatever was saved before, the crate in a copied link stays the player's own" {
+  set_time_limit(120s)
+  (tab, other) = (open_tab("/"), open_tab("/"))
+  match each("nothing", "a game", "something damaged", "a game that's since been erased") {
+    "nothing" => {}
+    "a game" => fill_in(tab, [1])
+    "something damaged" => {
+      tab.store(:local, "progress", "damaged")
+      other.reload()
+    }
+    else => {
+      fill_in(tab, [1])
+      tab.store(:local, "progress", none)
+      other.reload()
+    }
+  }
+
+  shared = copy_link_in(tab)
+  match each("a reload", "a move in another tab") {
+    "a reload" => tab.reload()
+    else => other.click("Bottle 2, level 2")
+  }
+
+  expect copy_link_in(tab) == shared and copy_link_in(other) == shared
+}
+
 test "a link that's already been shared still leads to its crate" {
   (code, crate) = each(
     ("dairy-6", "1 3 3"),

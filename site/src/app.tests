@@ -1,4 +1,4 @@
-import test_tabs { css, open_tab }
+import test_tabs { css, open_blank_tab, open_tab }
 import ./helpers { fill_in, go_to, open_with, rows, set_off }
 import ./road { Road }
 
@@ -70,6 +70,14 @@ test "the page starts afresh if what's saved is damaged" {
   tab.store(:local, "progress", `{"game": {"road": "night", "seed": 1, "bottles": []}}`)
   tab.reload()
   expect tab.texts(css(selected_road)) == ["Dairy Lane"]
+}
+
+test "opening the page leaves alone a save that it can't read" {
+  tab = open_blank_tab()
+  tab.store(:local, "progress", "from a later version")
+  tab.visit("/")
+  expect tab.texts(css(selected_road)) == ["Dairy Lane"]
+  expect tab.stored(:local, "progress") == "from a later version"
 }
 
 test "the page can be played when nothing can be saved" {

@@ -6,8 +6,18 @@ import ./progress { Progress }
 import ./road { Road }
 import ./shaking { Crossing, Level, Spacing, Speed }
 
-var first_seed = new_seed()
-live saved = storage.slot("progress", Progress { game: Game(:dairy, @first_seed) })
+// A player's first crate can be shared before any move has saved it, so its seed is kept at once.
+// It has a key of its own, so that opening the page never writes over progress that it can't read.
+var drawn_seed = new_seed()
+live first_seed = storage.slot("first_seed", @drawn_seed, shows_notice: false)
+
+task keep_first_seed {
+  run while @first_seed.found is none
+
+  @first_seed.set(@drawn_seed)
+}
+
+live saved = storage.slot("progress", Progress { game: Game(:dairy, @first_seed.value) })
 
 pub live game = @saved.value.game
 pub live road = @game.road

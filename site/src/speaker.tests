@@ -54,6 +54,16 @@ test "whatever cuts a crossing short cuts its sound" with test_tabs, Speaker = F
   expect Speaker.hush.calls.size == before + 1
 }
 
+test "muting in another tab cuts this one's crossing short"
+    with test_tabs, Speaker = FakeSpeaker {} {
+  tab = open_with(:dairy, [3, 2, 3])
+  set_off(tab, 150, "Close")
+  before = Speaker.hush.calls.size
+  tab.store(:local, "muted", "true")
+  expect tab.attribute("Mute", "aria-pressed") == "true"
+  expect Speaker.hush.calls.size == before + 1
+}
+
 test "a bottle rings as it's filled, and the crate plays its tune as the cloth comes off"
     with test_tabs, Speaker = FakeSpeaker {} {
   tab = open_with(:dairy, [2, 1, 3])

@@ -64,6 +64,37 @@ test "muting in another tab cuts this one's crossing short"
   expect Speaker.hush.calls.size == before + 1
 }
 
+// Whether a sound has been started since the last time that they were all stopped.
+fn may_be_sounding() -> Bool {
+  sound = Speaker.play.calls.last() else return false
+  Speaker.hush.calls.all(hush => hush.start_index < sound.start_index)
+}
+
+test "a muted page is silent, whatever was sounding and wherever it was muted"
+    with test_tabs, Speaker = FakeSpeaker {} {
+  set_time_limit(120s)
+  tab = open_with(:dairy, [2, 1, 3])
+  fill_in(tab, [2, 2, 3])
+  place = each("here", "in another tab", "in a tab that hides this one")
+  noisy_controls = [
+    "Bottle 1, level 1",
+    "Drive over the grid",
+    "Replay crossing 1",
+    "Test-drive my guess",
+    "Lift the cloth",
+    "Hear the crate",
+  ]
+  for control in noisy_controls {
+    tab.click(control)
+    expect may_be_sounding()
+    if place == "in a tab that hides this one" { tab.hide() }
+    if place == "here" { tab.click("Mute") } else { tab.store(:local, "muted", "true") }
+    expect not may_be_sounding()
+    tab.show()
+    tab.click("Mute")
+  }
+}
+
 test "a bottle rings as it's filled, and the crate plays its tune as the cloth comes off"
     with test_tabs, Speaker = FakeSpeaker {} {
   tab = open_with(:dairy, [2, 1, 3])

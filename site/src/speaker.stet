@@ -17,8 +17,12 @@ pub fn play(strikes: [Strike], delay: F64 = 0.0) {
   if not @is_muted { Speaker.play(strikes, delay) }
 }
 
-pub fn toggle_mute() {
-  @muted.set(not @is_muted)
+pub fn toggle_mute() { @muted.set(not @is_muted) }
+
+// Mute may have been pressed in another tab.
+task hush_when_muted {
+  run while @is_muted
+
   Speaker.hush()
 }
 

@@ -65,3 +65,10 @@ test "a bottle can be dragged to the other end of the crate" {
   wait(1s)
   expect wet_marks(tab) == "121231"
 }
+
+test "the up arrow fills a bottle higher" {
+  tab = open_with(:dairy, [2, 1, 3])
+  fill_in(tab, [2])
+  tab.press_in("Bottle 1, level 2", "up")
+  expect tab.is_checked("Bottle 1, level 3")
+}

@@ -12,7 +12,7 @@
 .picker svg { display: block; width: 100%; height: 11.5rem }
 
 /* The marks cover the bottle from its base to its shoulder. */
-.marks { position: absolute; inset: 33.9% 5% 1.6%; display: flex; flex-direction: column-reverse }
+.marks { position: absolute; inset: 33.9% 5% 1.6%; display: flex; flex-direction: column }
 
 .mark {
   position: relative;

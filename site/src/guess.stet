@@ -103,14 +103,15 @@ fn fill(bottle: GuessBottle, level: Level) {
   speaker.play(synth.melody([level]))
 }
 
-// The marks on the bottle's side are radio buttons.
+// The marks on the bottle's side are radio buttons. They're listed from the top, as they're drawn,
+// since the up arrow goes to the one before.
 view LevelPicker(bottle: GuessBottle) {
   <div class="picker">
     <svg viewBox="0 0 40 124" preserveAspectRatio="none" aria-hidden="true">
       <Bottle road={session.road} level={bottle.level}/>
     </svg>
     <div class="marks" role="radiogroup" aria-label={name_of(bottle)}>
-      for level in session.road.all_levels() {
+      for level in session.road.all_levels().reversed() {
         <label class="mark level-{level}" class.under={level <= (bottle.level else 0)}>
           <input
             type="radio"

@@ -4,8 +4,15 @@ import ./road { Road }
 
 with test_tabs
 
-// The marks that are under the liquid, from the first bottle to the last.
-fn wet_marks(tab: BrowserTab) -> Text { tab.texts(css(".mark.under")).join("") }
+// The marks that are under the liquid, from the first bottle to the last, and from each one's base.
+fn wet_marks(tab: BrowserTab) -> Text {
+  var marks = ""
+  for slot in 1..=tab.count(css(".picker")) {
+    marks.add(tab.texts(css(".shelf li:nth-child({slot}) .mark.under")).reversed().join(""))
+  }
+
+  marks
+}
 
 test "a half-made guess outlasts a reload and a visit to another road" {
   tab = open_with(:dairy, [2, 1, 3])

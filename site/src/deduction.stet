@@ -28,7 +28,7 @@ pub fn is_certain(road: Road, crate: [Level], heard: [Crossing]) -> Bool {
 // The crossing that's likely to leave the fewest arrangements, or none if there's no more to learn.
 // It goes only by what's been heard, so the choice gives nothing else away.
 pub fn most_telling(road: Road, crate: [Level], heard: [Crossing]) -> Crossing? {
-  claim if is_certain(road, crate, heard) { result is none }
+  claim (result is none) == is_certain(road, crate, heard)
   claim if result is some(crossing) { road.offers(crossing) }
 
   if is_certain(road, crate, heard) { return none }
@@ -74,10 +74,17 @@ fn confusion(possible: [List<Level>], crossing: Crossing) -> Int {
 // Crossings that shake the same levels tell the same story, so this keeps the loudest of each kind.
 fn distinct_crossings(road: Road) -> List<Crossing> {
   claim every crossing in result { road.offers(crossing) }
+  claim not result.is_empty()
 
   levels = road.all_levels()
   var kinds = Map<List<Level>, Crossing>()
-  for crossing in road.crossings().sorted_by(it => levels.sum(level => Int(it.strength(level)))) {
+  crossings = road.crossings().sorted_by(it => levels.sum(level => Int(it.strength(level))))
+
+  // There's at least one, since every road offers this.
+  prove crossings.has(Crossing { speed: 60, spacing: :close })
+  for done, crossing in crossings {
+    invariant done == 0 or kinds.size > 0
+
     kinds[road.shaken_by(crossing)] = crossing
   }
 
@@ -86,6 +93,10 @@ fn distinct_crossings(road: Road) -> List<Crossing> {
 
 // A crossing on which a wrong guess would have sounded different from the crate.
 pub fn giveaway(road: Road, crate: [Level], guess: [Level]) -> Crossing? {
+  claim if result is some(crossing) {
+    road.offers(crossing) and listen(guess, crossing) != listen(crate, crossing)
+  }
+
   distinct_crossings(road)
     .first_where(crossing => listen(guess, crossing) != listen(crate, crossing))
 }

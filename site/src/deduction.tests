@@ -33,6 +33,44 @@ test "the page counts one arrangement exactly when the Certain star is there to 
   }
 }
 
+// This works from the brief, and uses none of the code that lists, hears or counts arrangements.
+fn count_by_hand(road: Road, crate: [Level], heard: [Crossing]) -> Int {
+  var rows = Set<List<Level>>()
+  for number in 0..Int(road.levels).pow(road.slots) {
+    row = List<Level>.filled_by(
+      road.slots,
+      slot => 1 + number / Int(road.levels).pow(slot) % road.levels,
+    )
+    if heard.all(it => sounds_of(row, it) == sounds_of(crate, it))
+        and not rows.has(row.reversed()) {
+      rows.add(row)
+    }
+  }
+
+  rows.size
+}
+
+fn sounds_of(row: [Level], crossing: Crossing) -> (List<Level>, Int) {
+  var clinks = 0
+  for slot in 1..row.size {
+    if crossing.shakes(row[slot - 1]) and crossing.shakes(row[slot]) { clinks += 1 }
+  }
+
+  (row.filter(level => crossing.shakes(level)).sorted(), clinks)
+}
+
+test "the count of arrangements agrees with a plain search" (
+  road: Road,
+  seed: Seed,
+  choices: [u8; 4],
+) {
+  set_time_limit(120s)
+  crate = pack(road, seed)
+  crossings = road.crossings()
+  heard = choices[..seed % 5].map(choice => crossings[Int(choice) % crossings.size])
+  expect count_possible(road, crate, heard) == count_by_hand(road, crate, heard)
+}
+
 test "each suggestion rules something out, until one arrangement is left" {
   set_time_limit(120s)
   road = each(Road.all)

@@ -56,6 +56,10 @@ pub fn Game.guess(self) -> List<Level>? {
 
 // Whether the player would lose anything if this game were thrown away.
 pub fn Game.is_under_way(self) -> Bool {
+  // The page discards any other game without asking, so that has to be finished or blank.
+  spec is_blank = @heard.is_empty() and every bottle in @bottles { bottle.level is none }
+  claim result == not (@is_lifted or is_blank)
+
   not @is_lifted and (@heard.size > 0 or @bottles.any(bottle => bottle.level is not none))
 }
 

@@ -51,6 +51,18 @@ test "a tab that has fallen behind on the same crate gets no free crossing" {
   expect tab.count(css(".run")) == 1 and rows(tab).size == 1
 }
 
+test "a yes to a question doesn't touch a game that another tab has swapped in" {
+  tab = open_with(:dairy, [2, 1, 3])
+  fill_in(tab, [1])
+  (button, yes) = each(("New crate", "Swap crates"), ("Hint", "Ask"))
+  tab.click(button)
+  var newer = Game(:orchard, 5)
+  newer.fill(0, 2)
+  tab.store(:local, "progress", json.encode(Progress { game: newer }))
+  tab.click(yes)
+  expect saved_game(tab) == newer
+}
+
 test "a whole game can be played when nothing can be saved" {
   tab = open_with(:dairy, [2, 1, 3])
   tab.set_storage_full(true)

@@ -93,6 +93,27 @@ test "a link asks before it replaces a crate that's under way" {
   expect rows(tab).is_empty()
 }
 
+test "a guess with no crossings isn't thrown away without asking either" {
+  tab = open_with(:dairy, [2, 1, 3])
+  tab.click("Bottle 3, level 2")
+  tab.click("New crate")
+  tab.click("Cancel")
+  tab.visit("/?crate=dairy-999")
+  tab.click("Cancel")
+  expect tab.is_checked("Bottle 3, level 2")
+}
+
+test "a link to the player's own crate keeps their game, even once its cloth is off" {
+  tab = open_tab("/?crate=dairy-6")
+  set_off(tab, 90, "Close")
+  tab.visit("/?crate=dairy-6")
+  expect tab.count(css("dialog")) == 0 and rows(tab).size == 1
+  fill_in(tab, [1, 3, 3])
+  tab.click("Lift the cloth")
+  tab.visit("/?crate=dairy-6")
+  expect tab.is_visible("That's the crate!")
+}
+
 test "a broken link says so" {
   expect open_tab("/?crate=moon-1").is_visible("That link doesn't lead to a crate.")
 }

@@ -116,6 +116,17 @@ test "driving with the cloth off changes neither the tally nor the stars" {
   expect stars_won(tab) == ["Right"]
 }
 
+test "going on to a road keeps a game that's under way there" {
+  tab = open_with(:dairy, [2, 1, 3])
+  go_to(tab, "Orchard Track")
+  fill_in(tab, [4])
+  go_to(tab, "Dairy Lane")
+  fill_in(tab, [2, 1, 3])
+  tab.click("Lift the cloth")
+  tab.click("On to Orchard Track")
+  expect tab.is_checked("Bottle 1, level 4")
+}
+
 test "going on to a road whose crate is already open brings a new one" {
   tab = open_with(:dairy, [2, 1, 3])
   go_to(tab, "Orchard Track")

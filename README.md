@@ -13,6 +13,22 @@ It's written in Stet, whose pages are experimental. It has been tried only in Ch
     stet prove          # proves the claims
     stet release        # writes the site to site/dist, which works in any folder
 
+## Questions for the owner
+
+1. **Should Thrifty ever take luck?** It can on the last two roads. By a one-off search, the best
+   method that goes only by what's been heard misses par on 6 of Ridge Pass's 2,200 crates, and on
+   20 of Night Run's 7,000. Raising par from 6 and 7 to 8 and 9 would end that, but make the star
+   easier on every other crate. On the other roads, a method that always makes par exists.
+2. **Should a crate that's been seen win stars again?** A player can lift the cloth, take another
+   crate, and open the first one's link to play it afresh, knowing the answer. Stopping that would
+   mean saving every crate that's been played.
+3. **Should Certain count crates that are never packed?** It does, as does the count of
+   arrangements, since the page doesn't tell the player which those are. Leaving them out would
+   give the star sooner on some crates, but wouldn't settle the first question.
+4. **Should one damaged game cost the rest?** If any part of a save can't be read, every road and
+   all the stars start afresh, with no notice. The old text stays in the browser, under
+   "progress.unread" after the next move. The page could keep the parts that it can read.
+
 ## How to play
 
 1. Pick a speed and a bar spacing. The dial shows which levels they'll shake. Wider bars shake more
@@ -32,7 +48,7 @@ stars are saved in the browser, and a link gives a friend the same crate.
 These are proved, for every input:
 
 - **Each level rattles most at its own rate,** and no two levels share one. How far from that rate a
-  level still shakes is only tested.
+  level still shakes, and that its sound follows its shaking, are only tested.
 - **Only adjacent bottles clink, and only when both are shaking.** A crossing's reading has exactly
   those clinks, and exactly the bottles that it shakes.
 - **Every slot holds one bottle,** at one of the road's whole-numbered levels.
@@ -43,22 +59,28 @@ These are proved, for every input:
 - **A guess is accepted exactly if it's the crate or its mirror image.** So once every crossing has
   been made, a guess that fits them all can't be refused.
 - **Each star is given exactly when it's earned.** Certain is for a right guess when no other
-  arrangement fits the crossings made. Thrifty is for Certain within par and with no hint. So luck
-  wins one star at most.
+  arrangement fits the crossings made. Thrifty is for Certain within par and with no hint. So a
+  lucky guess wins one star at most.
 - **Each move changes only what it should.** A new crossing is added once. Filling sets one bottle's
   level, and moving a bottle shifts only those in between. No move swaps the crate or takes back a
   crossing or a hint, and none changes a game whose cloth is off.
-- **No road's game or stars are lost to another's.** Changing roads keeps every game as it was, and a
-  new crate replaces only the present one. Lifting the cloth scores the guess against that game's
+- **No road's game or stars are lost to another's.** Changing roads keeps every game as it was, and
+  a new crate replaces only the present one. Lifting the cloth scores the guess against that game's
   own crate, and keeps the better of those stars and the road's best.
+- **A game counts as under way exactly if it has a crossing or a filled bottle, and its cloth is
+  on.** That the page asks before it throws such a game away is only tested.
 - **The hint, the count of arrangements and a guess's fit give nothing away.** Each is the same for
-  any two crates that have sounded alike so far. A hint is always a crossing on offer. That it's a
-  useful one, and that the count is right, are only tested.
+  any two crates that have sounded alike so far. That the count is right is only tested.
+- **There's a hint exactly while another arrangement still fits,** and it's a crossing on offer.
+  That it's a useful one is only tested.
+- **The crossing that's offered after a wrong guess tells it from the crate.** That one is always
+  found is only tested.
 
 The proofs stop at those rules. That the page hands them the right crate and crossings, and shows
 and saves their answers, is only tested. The compiler checks that every call to the speaker goes by
 way of the mute check. A saved game is checked as it's read, and if it doesn't suit its road, the
-page starts afresh.
+page starts afresh. That check misses some edits by hand, such as two bottles with one id, and New
+crate clears those. A browser that's killed can lose its last minute of saves.
 
 These are tested on every case:
 
@@ -66,7 +88,7 @@ These are tested on every case:
   reads each back from the samples alone. Its listener is a program that knows the tempo and the
   pitches. No person's ear has been tried.
 - **Par is within reach.** Every crate that can be packed has a set of crossings, no more than par,
-  that makes it certain. Finding them can take luck (see below).
+  that makes it certain. Finding them can take luck (see the first question above).
 - **Each crossing shakes the levels that it always has,** and each road's controls reach just the
   speeds and spacings that the packer counted on.
 
@@ -78,8 +100,12 @@ These are tested on examples:
   test/under_the_cloth.py plays one game on three pairs of crates that sound alike, and compares all
   of the markup at five frames a second, and every sound. This isn't secrecy, since the seed in a
   link or a saved game gives the crate to anyone who runs the packer.
-- **A link or a saved game always means the same crate.** Twelve seeds on each road are pinned, along
-  with a link to each road and a game as the first version saved it.
+- **A link or a saved game always means the same crate.** Twelve seeds on each road are pinned,
+  along with a link to each road and a game as the first version saved it.
+- **A player who shares a crate keeps it,** even if it's their first and they've made no move.
+- **A guess that a crossing rules out gets a warning,** even if the truck hasn't stopped yet.
+  Pressing Lift the cloth cuts the run short and draws its whole trace.
+- **A muted page is silent,** whichever tab it was muted in.
 - **A move counts only in the game that the player can see.** A tab that has missed another's moves
   catches up at its next move, and drops that move.
 - The timing of the notes, and the rest of what the page draws, saves and does.
@@ -90,11 +116,9 @@ These are tested on examples:
   Otherwise one or two crossings would give the crate away.
 - There's no limit on crossings, so "the available crossings" are all that a road's controls can be
   set to. Repeating one is free. There's one guess.
-- Par can take luck on the last two roads. By a one-off search, the best method that goes only by
-  what's been heard needs up to 8 crossings on Ridge Pass and 9 on Night Run, where par is 6 and 7.
-  On the other roads, a method that always makes par exists.
-- Levels can repeat, but a crate whose bottles are all alike is repacked. The count of arrangements
-  still includes such crates, and those that would be repacked for having a twin.
+- Levels can repeat, but a crate whose bottles are all alike is repacked.
+- A link to the crate that a player already has on that road shows their game as it stands, even if
+  its cloth is off.
 - Fuller bottles rattle at faster rates and sound higher notes. The physics is a game's, and the
   grid isn't drawn to scale.
 

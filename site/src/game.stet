@@ -170,8 +170,8 @@ pub fn Game.verdict(self, crate: [Level]) -> Verdict? {
   Verdict { is_right, is_certain, is_thrifty }
 }
 
-// Luck can't win more than one star: while some other arrangement fits every trace, a guess is at
-// best right.
+// A lucky guess can't win more than one star: while some other arrangement fits every trace, a
+// guess is at best right.
 pub proof fn luck_wins_one_star(game: Game, crate: [Level], other: [Level]) {
   require game.road.allows(other) and other != crate and other != crate.reversed()
   require sound_alike(other, crate, game.heard)

@@ -34,7 +34,10 @@ action copy_link() {
   page = window.location.origin + window.location.pathname
   address = "{page}?crate={link.code_of(session.road, session.seed)}"
   if await Clipboard.write(address) {
-    toasts.show("Link copied. Whoever opens it gets this crate, with the cloth on.", kind: :success)
+    toasts.show(
+      "Link copied. A friend who opens it gets this crate, with the cloth on.",
+      kind: :success,
+    )
   } else {
     toasts.show("This crate is at {address}", duration: 0s)
   }

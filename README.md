@@ -73,8 +73,8 @@ These are proved, for every input:
   any two crates that have sounded alike so far. That the count is right is only tested.
 - **There's a hint exactly while another arrangement still fits,** and it's a crossing on offer.
   That it's a useful one is only tested.
-- **The crossing that's offered after a wrong guess tells it from the crate.** That one is always
-  found is only tested.
+- **The crossing that's offered after a wrong guess tells it from the crate.** Finding such a
+  crossing for every wrong guess is only tested.
 
 The proofs stop at those rules. That the page hands them the right crate and crossings, and shows
 and saves their answers, is only tested. The compiler checks that every call to the speaker goes by

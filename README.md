@@ -2,8 +2,8 @@
 
 A listening puzzle. A truck carries a covered crate of bottles that are filled to different levels.
 You drive it over a cattle grid, hear what rattles and clinks, and work out the levels and their
-order before the cloth comes off. The page synthesizes all of its own sound, and everything that you
-can hear is also drawn, so it can be played muted.
+order before the cloth comes off. The page synthesizes all of its own sound. An ordinary game draws
+everything that you can hear, so it can be played muted. A game by ear leaves the counting to you.
 
 It's written in Stet, whose pages are experimental. It has been tried only in Chromium.
 
@@ -12,22 +12,6 @@ It's written in Stet, whose pages are experimental. It has been tried only in Ch
     stet test --scripts # also runs the scripts in test/, which need Python 3 and Chromium
     stet prove          # proves the claims
     stet release        # writes the site to site/dist, which works in any folder
-
-## Questions for the owner
-
-1. **Should Thrifty ever take luck?** It can on the last two roads. By a one-off search, the best
-   method that goes only by what's been heard misses par on 6 of Ridge Pass's 2,200 crates, and on
-   20 of Night Run's 7,000. Raising par from 6 and 7 to 8 and 9 would end that, but make the star
-   easier on every other crate. On the other roads, a method that always makes par exists.
-2. **Should a crate that's been seen win stars again?** A player can lift the cloth, take another
-   crate, and open the first one's link to play it afresh, knowing the answer. Stopping that would
-   mean saving every crate that's been played.
-3. **Should Certain count crates that are never packed?** It does, as does the count of
-   arrangements, since the page doesn't tell the player which those are. Leaving them out would
-   give the star sooner on some crates, but wouldn't settle the first question.
-4. **Should one damaged game cost the rest?** If any part of a save can't be read, every road and
-   all the stars start afresh, with no notice. The old text stays in the browser, under
-   "progress.unread" after the next move. The page could keep the parts that it can read.
 
 ## How to play
 
@@ -41,7 +25,42 @@ It's written in Stet, whose pages are experimental. It has been tried only in Ch
    for doing that within par and without a hint.
 
 The five roads go from 3 bottles and 3 levels to 6 bottles and 5 levels. Each road's game and best
-stars are saved in the browser, and a link gives a friend the same crate.
+stars are saved in the browser, and a link gives a friend the same crate. To learn the sounds,
+there's a key for each of the road's levels and one for the clink. They're free, and change nothing.
+
+## Playing by ear
+
+- **The By ear switch** belongs to one game, and is off for a new player. It's free until that
+  game's first crossing. After that it can only go off, which asks first and is for good. Lifting
+  the cloth locks it.
+- **A new game takes the setting of the game just left,** unless it comes from a link, which keeps
+  the setting that it was copied with. Old links and saves open ordinary games.
+- **Under the cloth, only the sound tells anything.** A trace has just its lanes and pen, and no
+  notes float up. Test drives are drawn in full. If the page is muted, it says so beside Drive.
+- **You write the counts in the ledger.** Each level shaken so far has one, from 0 to the number of
+  slots, which its rows share. Each crossing has one for its clinks, from 0 to one fewer. They start
+  blank, are saved, and can be changed or cleared for free until the cloth comes off.
+- **The page goes by what's written,** right or wrong, for the number of arrangements, the guess's
+  fit, the warning and the hint. A blank rules nothing out, but its row is never marked "fits".
+- **The hint** only asks for the blank counts while there are any, and only says so if no crossing
+  could narrow the arrangements left. Neither answer costs Thrifty.
+- **Lifting the cloth** shows the traces and the true counts, and marks yours. A blank isn't right.
+  The stars go by the true readings.
+- **Good Ear** is a badge for a Certain game that was by ear to the end, with every count right. It
+  shows in the result and on the road's tab, and is never taken away.
+
+## Limits
+
+- **Thrifty can take luck** on the last two roads. By a one-off search, the best method that goes
+  only by what's been heard misses par on 6 of Ridge Pass's 2,200 crates, and on 20 of Night Run's
+  7,000. On the other roads, a method that always makes par exists.
+- **A crate that's been seen can win stars again,** and Good Ear too. A player can lift the cloth,
+  take another crate, and open the first one's link to play it afresh, knowing the answer.
+- **Certain counts crates that are never packed,** as does the number of arrangements, since the
+  page doesn't tell the player which those are.
+- **A damaged save starts afresh.** If any part of it can't be read, every road, star and badge
+  goes, with no notice. The old text stays in the browser, under "progress.unread" after the next
+  move.
 
 ## The rules, and how they're kept
 
@@ -88,7 +107,7 @@ These are tested on every case:
   reads each back from the samples alone. Its listener is a program that knows the tempo and the
   pitches. No person's ear has been tried.
 - **Par is within reach.** Every crate that can be packed has a set of crossings, no more than par,
-  that makes it certain. Finding them can take luck (see the first question above).
+  that makes it certain. Finding them can take luck (see Limits).
 - **Each crossing shakes the levels that it always has,** and each road's controls reach just the
   speeds and spacings that the packer counted on.
 

@@ -5,6 +5,7 @@ import widgets/toasts
 import ./deduction
 import ./dial { Dial }
 import ./driving
+import ./known
 import ./road { lowest_speed, speed_step }
 import ./session
 import ./shaking { Spacing }
@@ -24,7 +25,7 @@ action give_hint() {
   skip if running
 
   before = session.game
-  crossing = deduction.most_telling(session.road, session.crate, before.heard) else {
+  crossing = deduction.most_telling(session.road, known.counts) else {
     toasts.show("You've heard enough. Only one arrangement fits your traces.")
     return
   }

@@ -1,17 +1,24 @@
-// What a perfect listener would know after some crossings, and what they'd try next.
+// What can be worked out from the counts so far, and what to try next.
+import ./counts { Count, agrees_with, counts_tell_what_was_heard, true_counts }
 import ./crate { Reading, is_same_or_mirrored, listen }
-import ./packing { sound_alike }
+import ./packing { is_distinguishable, sound_alike }
 import ./road { Road }
 import ./shaking { Crossing, Level }
 
-// The arrangements that would have sounded just as `crate` did.
-fn still_possible(road: Road, crate: [Level], heard: [Crossing]) -> List<List<Level>> {
-  road.arrangements().filter(other => sound_alike(other, crate, heard))
+// The arrangements that no count rules out.
+fn still_possible(road: Road, counts: [Count]) -> List<List<Level>> {
+  claim every row: List<Level> { result.has(row) == is_possible(road, counts, row) }
+
+  road.arrangements().filter(row => agrees_with(row, counts))
 }
 
-// How many arrangements fit what's been heard. A row and its mirror image count as one.
-pub fn count_possible(road: Road, crate: [Level], heard: [Crossing]) -> Int {
-  still_possible(road, crate, heard).count(other => other <= other.reversed())
+spec fn is_possible(road: Road, counts: [Count], row: [Level]) -> Bool {
+  road.allows(row) and agrees_with(row, counts)
+}
+
+// How many arrangements fit the counts. A row and its mirror image count as one.
+pub fn count_possible(road: Road, counts: [Count]) -> Int {
+  still_possible(road, counts).count(row => row <= row.reversed())
 }
 
 // Whether every guess that fits what's been heard would be accepted.
@@ -22,18 +29,26 @@ pub fn is_certain(road: Road, crate: [Level], heard: [Crossing]) -> Bool {
     }
   }
 
-  still_possible(road, crate, heard).all(other => is_same_or_mirrored(other, crate))
+  road.arrangements()
+    .all(other => not sound_alike(other, crate, heard) or is_same_or_mirrored(other, crate))
 }
 
 // The crossing that's likely to leave the fewest arrangements, or none if there's no more to learn.
-// It goes only by what's been heard, so the choice gives nothing else away.
-pub fn most_telling(road: Road, crate: [Level], heard: [Crossing]) -> Crossing? {
-  claim (result is none) == is_certain(road, crate, heard)
+pub fn most_telling(road: Road, counts: [Count]) -> Crossing? {
   claim if result is some(crossing) { road.offers(crossing) }
 
-  if is_certain(road, crate, heard) { return none }
-  possible = still_possible(road, crate, heard)
+  possible = still_possible(road, counts)
+  first = try possible.first()
+  if possible.all(row => is_same_or_mirrored(row, first)) { return none }
   distinct_crossings(road).min_by(crossing => confusion(possible, crossing))
+}
+
+// By the true counts, there's a hint exactly while another arrangement still fits.
+pub proof fn hints_last_until_certain(road: Road, crate: [Level], heard: [Crossing]) {
+  require road.allows(crate)
+
+  claim (most_telling(road, true_counts(road, crate, heard)) is none)
+    == is_certain(road, crate, heard)
 }
 
 // Neither the hint nor the count of arrangements says more than the crossings have. Any other crate
@@ -46,22 +61,12 @@ pub proof fn advice_gives_nothing_away(
 ) {
   require road.allows(crate) and road.allows(other) and sound_alike(crate, other, heard)
 
-  claim most_telling(road, crate, heard) == most_telling(road, other, heard)
-  claim count_possible(road, crate, heard) == count_possible(road, other, heard)
+  claim most_telling(road, true_counts(road, crate, heard))
+    == most_telling(road, true_counts(road, other, heard))
+  claim count_possible(road, true_counts(road, crate, heard))
+    == count_possible(road, true_counts(road, other, heard))
 
-  prove every guess: List<Level> {
-    sound_alike(guess, crate, heard) == sound_alike(guess, other, heard)
-  }
-
-  proof filter_same(
-    road.arrangements(),
-    it => sound_alike(it, crate, heard),
-    it => sound_alike(it, other, heard),
-  )
-
-  // The crate enters the advice only through these two.
-  prove still_possible(road, crate, heard) == still_possible(road, other, heard)
-  prove is_certain(road, crate, heard) == is_certain(road, other, heard)
+  counts_tell_what_was_heard(road, crate, other, heard)
 }
 
 // How many pairs of these arrangements the crossing can't tell apart.

@@ -6,17 +6,25 @@ const only_one = Crossing { speed: 60, spacing: :close }
 const one_and_two = Crossing { speed: 90, spacing: :close }
 const two_and_three = Crossing { speed: 150, spacing: :close }
 
+fn count_left(road: Road, crate: [Level], heard: [Crossing]) -> Int {
+  count_possible(road, true_counts(road, crate, heard))
+}
+
+fn suggestion(road: Road, crate: [Level], heard: [Crossing]) -> Crossing? {
+  most_telling(road, true_counts(road, crate, heard))
+}
+
 test "each crossing narrows down the arrangements" {
   crate: List<Level> = [2, 1, 3]
-  expect count_possible(:dairy, crate, []) == 18
+  expect count_left(:dairy, crate, []) == 18
 
   // A lone 1 is at an end in 122, 123, 132 and 133, and in the middle in 212, 213 and 313.
-  expect count_possible(:dairy, crate, [only_one]) == 7
+  expect count_left(:dairy, crate, [only_one]) == 7
 
   // The 1 is next to the only 2, which leaves 123 and 213.
-  expect count_possible(:dairy, crate, [only_one, one_and_two]) == 2
+  expect count_left(:dairy, crate, [only_one, one_and_two]) == 2
   expect not is_certain(:dairy, crate, [only_one, one_and_two])
-  expect count_possible(:dairy, crate, [one_and_two, two_and_three]) == 1
+  expect count_left(:dairy, crate, [one_and_two, two_and_three]) == 1
   expect is_certain(:dairy, crate, [one_and_two, two_and_three])
 }
 
@@ -29,7 +37,7 @@ test "the page counts one arrangement exactly when the Certain star is there to 
   var heard = List<Crossing>()
   for choice in choices[..min(choices.size, 8)] {
     heard.push(crossings[Int(choice) % crossings.size])
-    expect (count_possible(:moor, crate, heard) == 1) == is_certain(:moor, crate, heard)
+    expect (count_left(:moor, crate, heard) == 1) == is_certain(:moor, crate, heard)
   }
 }
 
@@ -68,7 +76,7 @@ test "the count of arrangements agrees with a plain search" (
   crate = pack(road, seed)
   crossings = road.crossings()
   heard = choices[..seed % 5].map(choice => crossings[Int(choice) % crossings.size])
-  expect count_possible(road, crate, heard) == count_by_hand(road, crate, heard)
+  expect count_left(road, crate, heard) == count_by_hand(road, crate, heard)
 }
 
 test "each suggestion rules something out, until one arrangement is left" {
@@ -77,14 +85,32 @@ test "each suggestion rules something out, until one arrangement is left" {
   for seed in 0..8 {
     crate = pack(road, seed)
     var heard = List<Crossing>()
-    while most_telling(road, crate, heard) is some(crossing) {
-      before = count_possible(road, crate, heard)
+    while suggestion(road, crate, heard) is some(crossing) {
+      before = count_left(road, crate, heard)
       heard.push(crossing)
-      expect road.offers(crossing) and count_possible(road, crate, heard) < before
+      expect road.offers(crossing) and count_left(road, crate, heard) < before
     }
 
-    expect count_possible(road, crate, heard) == 1
+    expect count_left(road, crate, heard) == 1
   }
+}
+
+test "the hints, and the arrangements that each leaves, are what they've always been" {
+  (road, expected) = each(
+    (Road.dairy, "150 wide 2, 240 medium 1"),
+    (Road.orchard, "240 wide 2, 330 medium 1"),
+    (Road.moor, "240 wide 6, 150 wide 3, 240 medium 2, 330 medium 1"),
+    (Road.ridge, "300 wide 16, 150 wide 9, 240 medium 5, 330 medium 4, 120 close 1"),
+    (Road.night, "300 wide 18, 240 medium 9, 300 close 3, 330 medium 2, 180 close 1"),
+  )
+  crate = pack(road, 3)
+  var heard = List<Crossing>(), steps = List<Text>()
+  while suggestion(road, crate, heard) is some(crossing) {
+    heard.push(crossing)
+    steps.push("{crossing.speed} {crossing.spacing.name} {count_left(road, crate, heard)}")
+  }
+
+  expect steps.join(", ") == expected
 }
 
 // Tries each choice of up to `left` more crossings on a group of arrangements that have sounded
@@ -124,8 +150,11 @@ test "a careful listener wins all three stars on at least 18 of a road's first 2
   for seed in 0..20 {
     crate = pack(road, seed)
     var game = Game(road, seed)
-    while most_telling(road, crate, game.heard) is some(crossing) { game.cross(crossing) }
-    for id, level in still_possible(road, crate, game.heard)[0] { game.fill(id, level) }
+    while suggestion(road, crate, game.heard) is some(crossing) { game.cross(crossing) }
+    for id, level in still_possible(road, true_counts(road, crate, game.heard))[0] {
+      game.fill(id, level)
+    }
+
     game.lift_cloth()
     if game.verdict(crate)?.stars() == 3 { wins += 1 }
   }

@@ -1,34 +1,52 @@
-// How a guess compares with what's been heard. It uses nothing that the player hasn't been told.
+// How a guess compares with what's been counted. It uses nothing that the player hasn't been told.
+import ./counts { Count, true_counts }
 import ./crate { listen }
+import ./road { Road }
 import ./shaking { Crossing, Level }
 
 // The count of bottles comes first, since the clinks can't be judged until that's right.
 pub type Fit = fits | wrong_bottles | wrong_clinks(in_guess: Int)
 
-pub fn fit_of(guess: [Level], crate: [Level], crossing: Crossing) -> Fit {
-  claim (result == :fits) == (listen(guess, crossing) == listen(crate, crossing))
-
-  (guessed, heard) = (listen(guess, crossing), listen(crate, crossing))
-  if guessed.rattles != heard.rattles { return :wrong_bottles }
-  if guessed.clinks != heard.clinks { return :wrong_clinks(guessed.clinks) }
+pub fn fit_of(guess: [Level], counts: [Count], crossing: Crossing) -> Fit {
+  broken = counts.filter(count => count.subject.is_heard_on(crossing) and count.rules_out(guess))
+  if broken.any(count => count.subject is :bottles(_)) { return :wrong_bottles }
+  if not broken.is_empty() { return :wrong_clinks(listen(guess, crossing).clinks) }
   :fits
+}
+
+// By the true counts, a guess fits a crossing exactly if it would have sounded as the crate did.
+pub proof fn fit_follows_the_reading(
+  road: Road,
+  guess: [Level],
+  crate: [Level],
+  heard: [Crossing],
+  crossing: Crossing,
+) {
+  require road.allows(guess) and road.allows(crate) and heard.has(crossing)
+
+  claim (fit_of(guess, true_counts(road, crate, heard), crossing) == :fits)
+    == (listen(guess, crossing) == listen(crate, crossing))
 }
 
 // Trying guesses against a crossing tells no more about the crate than its reading did.
 pub proof fn fit_gives_nothing_away(
+  road: Road,
   guess: [Level],
   crate: [Level],
   other: [Level],
+  heard: [Crossing],
   crossing: Crossing,
 ) {
   require listen(crate, crossing) == listen(other, crossing)
 
-  claim fit_of(guess, crate, crossing) == fit_of(guess, other, crossing)
+  claim fit_of(guess, true_counts(road, crate, heard), crossing)
+    == fit_of(guess, true_counts(road, other, heard), crossing)
 }
 
 test "a guess can have the wrong bottles, or the right ones in the wrong order" {
   crossing = Crossing { speed: 90, spacing: :close }
-  expect fit_of([1, 2, 3], [2, 1, 3], crossing) == :fits
-  expect fit_of([1, 1, 3], [2, 1, 3], crossing) == :wrong_bottles
-  expect fit_of([1, 3, 2], [2, 1, 3], crossing) == :wrong_clinks(0)
+  counts = true_counts(:dairy, [2, 1, 3], [crossing])
+  expect fit_of([1, 2, 3], counts, crossing) == :fits
+  expect fit_of([1, 1, 3], counts, crossing) == :wrong_bottles
+  expect fit_of([1, 3, 2], counts, crossing) == :wrong_clinks(0)
 }

@@ -5,6 +5,7 @@ import ./bottle { Bottle }
 import ./driving
 import ./fit { fit_of }
 import ./game { GuessBottle }
+import ./known
 import ./session
 import ./shaking { Level }
 import ./speaker
@@ -18,7 +19,7 @@ fn misfit_numbers() -> List<Text> {
   guess = session.guess else return []
   var numbers = List<Text>()
   for index, crossing in session.game.heard {
-    if driving.finished.has(crossing) and fit_of(guess, session.crate, crossing) != :fits {
+    if known.crossings.has(crossing) and fit_of(guess, known.counts, crossing) != :fits {
       numbers.push("{index + 1}")
     }
   }
@@ -36,7 +37,7 @@ fn advice() -> Text {
     return "{empty.with_noun("bottle is", "bottles are")} still empty."
   }
 
-  if driving.finished.is_empty() { return "There's no trace to check it against yet." }
+  if known.crossings.is_empty() { return "There's no trace to check it against yet." }
   if @misfits.is_empty() { return "It fits every trace so far." }
   noun = if @misfits.size == 1 { "crossing" } else { "crossings" }
   "It doesn't fit {noun} {words.listed(@misfits)}."

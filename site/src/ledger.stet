@@ -5,6 +5,7 @@ import extra/data_table
 import ./crate { listen }
 import ./driving
 import ./fit { fit_of }
+import ./known
 import ./session
 import ./shaking { Crossing, Level }
 import ./words
@@ -48,7 +49,7 @@ pub view Ledger() {
 
 view Cell(entry: Entry, field: Str) {
   crossing = session.game.heard.get(entry.number - 1) else return
-  is_told = driving.finished.has(crossing)
+  is_told = known.crossings.has(crossing)
 
   match field {
     "number" => <Replay number={entry.number} crossing={crossing}/>
@@ -90,7 +91,7 @@ view Rattles(crossing: Crossing, level: Level, is_told: Bool) {
 
 view GuessFit(crossing: Crossing) {
   guess = session.guess else return
-  fit = fit_of(guess, session.crate, crossing)
+  fit = fit_of(guess, known.counts, crossing)
 
   <span class="fit" class.misfit={fit != :fits}>
     <Icon name={if fit == :fits { icons.check } else { icons.x }}/>

@@ -1,12 +1,13 @@
 // The trace of the latest run, and what every crossing so far has told.
 import ./deduction
 import ./driving { Run }
+import ./known
 import ./ledger { Ledger }
 import ./session
 import ./trace { Trace }
 import ./words
 
-live possible = deduction.count_possible(session.road, session.crate, driving.finished)
+live possible = deduction.count_possible(session.road, known.counts)
 live heard = session.game.heard
 
 live shown = if driving.latest is none {

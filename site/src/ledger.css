@@ -38,7 +38,16 @@
 
 .fit.misfit { color: var(--primary-text) }
 
-/* A phone has no room for the speed and the spacing. The trace has them. */
-@media (max-width: 34rem) {
+/* A narrow panel has no room for the speed and the spacing. The trace has them. */
+@container logbook (max-width: 28rem) {
   .ledger :global(:is(th, td):nth-child(2)) { display: none }
+}
+
+@container logbook (max-width: 21rem) {
+  .ledger { margin-inline: -0.5rem; padding-inline: 0; font-size: 0.75rem }
+  .ledger :global(th), .ledger :global(td) { padding-inline: 1px }
+  .ledger :global(th) { font-size: 0.6875rem; line-height: 1.1; white-space: normal }
+  .ledger :global(:is(th, td):first-child) { width: auto }
+  .count, .still { min-width: 1.625rem }
+  .replay { gap: 0.125rem; padding-inline: 0.125rem }
 }

@@ -1,15 +1,30 @@
-import test_tabs { css }
+import test_tabs { BrowserTab, css }
 import ./game { Game }
 import ./helpers { open_game, rows }
+import ./packing { pack }
 import ./road { Road }
 
 with test_tabs
 
-test "the ledger has a row for every crossing that there is, and fits a phone" {
+test "the ledger has a row for every crossing that there is, and fits any window" {
+  set_time_limit(120s)
   var played = Game(:night, 7)
   for crossing in Road.night.crossings() { played.cross(crossing) }
+
+  // These are the crate's bottles in another order, which gets the longest marks.
+  for id, level in pack(:night, 7).sorted() { played.fill(id, level) }
   tab = open_game(played)
-  expect rows(tab).size == 45
-  tab.resize(360, 740)
-  expect not tab.overflows_horizontally(css("html, .ledger"))
+  expect rows(tab).size == 45 and tab.is_visible("2 clinks")
+  expect_to_fit(tab)
+  tab.click("Lift the cloth")
+  tab.click("Lift it")
+  expect_to_fit(tab)
+}
+
+// The page has two columns from 929 pixels.
+fn expect_to_fit(tab: BrowserTab) {
+  for width in [320, 360, 481, 545, 929, 1100, 1280] {
+    tab.resize(width, 740)
+    expect (width, tab.overflows_horizontally(css("html, .panel, .ledger"))) == (width, false)
+  }
 }

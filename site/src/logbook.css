@@ -1,7 +1,7 @@
 #tally b { color: var(--foreground) }
 #tally b.settled { color: var(--good) }
 
-.logbook { gap: 0.5rem }
+.logbook { container: logbook / inline-size; gap: 0.5rem }
 .run { padding: 0.375rem 0.625rem; border: 1px solid var(--rule); border-radius: 10px }
 .run.test { border: 1px dashed var(--muted-foreground) }
 .run header { display: flex; flex-wrap: wrap; align-items: baseline; gap: 0 0.5rem }

@@ -13,7 +13,7 @@ figcaption {
 }
 
 .bottles { display: flex; gap: 1px; font-size: 0.8125rem; font-weight: 700; text-align: center }
-.bottles div { width: min(2.125rem, calc(9.25rem / var(--slots))) }
+.bottles div { width: min(2.125rem, min(9.25rem, 50vw - 2.5rem) / var(--slots)) }
 .bottles svg { display: block; width: 100% }
 
 .stars { display: grid; gap: 0.375rem; margin: 0; padding: 0; list-style: none }

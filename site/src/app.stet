@@ -5,6 +5,7 @@ import widgets/toasts
 import widgets/tooltips
 import ./controls { Controls }
 import ./guess { Guess }
+import ./listening { Listening }
 import ./logbook { Logbook }
 import ./road { Road }
 import ./scene { Scene }
@@ -30,7 +31,7 @@ view Page() {
     </header>
     <main>
       <tabs.Panel id="roads" class="board">
-        <div class="column"><div class="picture"><Scene/></div><Controls/></div>
+        <div class="column"><div class="picture"><Scene/></div><Controls/><Listening/></div>
         <div class="column">
           <Logbook/>
           if session.verdict is some(verdict) and session.guess is some(guess) {

@@ -58,7 +58,7 @@ test "what the first version saved still means the same crates, traces and stars
   tab.store(:local, "progress", first_version_save)
   tab.reload()
   expect rows(tab) == ["1 4.2 m/s, 20 cm · ×1 ×2 ×1 ×2 5 fits"]
-  expect tab.is_visible("Moor Road 2 of 3 stars")
+  expect tab.is_visible("Moor Road 2 of 3 stars") and not tab.is_checked("By ear")
   tab.click("Lift the cloth")
   expect tab.texts(css("figure")) == ["Under the cloth 5 4 3 2 3 5", "Your guess 5 3 2 3 4 5"]
   go_to(tab, "Dairy Lane")

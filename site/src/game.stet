@@ -17,6 +17,7 @@ pub type Game {
   pub readonly heard: List<Crossing> = [],
   pub readonly was_helped: Bool = false,
   pub readonly is_lifted: Bool = false,
+  pub readonly is_by_ear: Bool = false,
 }
   claim @bottles.size == @road.slots
   claim every bottle in @bottles { (bottle.level else 1) <= @road.levels }
@@ -27,20 +28,22 @@ pub type Game {
 pub Game is Json
 
 // No move swaps the crate, takes back a crossing or a hint, or changes a game whose cloth is off.
+// Nor does one make a game by ear once the page has counted a crossing for it.
 spec fn follows(before: Game, after: Game) -> Bool {
   after.road == before.road
     and after.seed == before.seed
     and before.heard.all(crossing => after.heard.has(crossing))
     and (after.was_helped or not before.was_helped)
+    and (before.is_by_ear or before.heard.is_empty() or not after.is_by_ear)
     and (identical(after, before) or not before.is_lifted)
 }
 
-pub fn Game.new(road: Road, seed: Seed) -> Game {
-  claim result.road == road and result.seed == seed
+pub fn Game.new(road: Road, seed: Seed, is_by_ear: Bool = false) -> Game {
+  claim result.road == road and result.seed == seed and result.is_by_ear == is_by_ear
   claim result.heard.is_empty() and not result.was_helped and not result.is_lifted
   claim every slot, bottle in result.bottles { bottle.id == slot and bottle.level is none }
 
-  Game { road, seed, bottles: List.filled_by(road.slots, id => GuessBottle { id }) }
+  Game { road, seed, is_by_ear, bottles: List.filled_by(road.slots, id => GuessBottle { id }) }
 }
 
 // The player's guess, once every bottle has a level.
@@ -61,6 +64,19 @@ pub fn Game.is_under_way(self) -> Bool {
   claim result == not (@is_lifted or is_blank)
 
   not @is_lifted and (@heard.size > 0 or @bottles.any(bottle => bottle.level is not none))
+}
+
+pub fn Game.is_switch_locked(self) -> Bool {
+  @is_lifted or (not @is_by_ear and not @heard.is_empty())
+}
+
+// By ear is free until the first crossing, and then it can only go off.
+pub fn Game.set_by_ear(edit self, is_on: Bool) {
+  spec is_allowed = not old @is_lifted and (old @heard.is_empty() or not is_on)
+  claim @is_by_ear == if is_allowed { is_on } else { old @is_by_ear }
+  claim identical(self, Game { ..old self, is_by_ear: @is_by_ear })
+
+  if not @is_switch_locked() { @is_by_ear = is_on }
 }
 
 // Notes a crossing. It's free to repeat one, or to drive once the cloth is off.

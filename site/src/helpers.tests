@@ -41,6 +41,15 @@ pub fn open_game(game: Game) -> BrowserTab {
   tab
 }
 
+// Opens the crate that has this code in a fresh browser, and turns By ear on.
+pub fn open_by_ear(code: Str, browser: Str = "tab") -> BrowserTab {
+  tab = open_blank_tab(browser)
+  tab.set_frame_rate(10)
+  tab.visit("/?crate={code}")
+  tab.click("By ear")
+  tab
+}
+
 pub fn set_off(tab: BrowserTab, speed: Int, spacing: Str) {
   tab.type("Speed", "{speed}")
   tab.click(spacing)

@@ -1,4 +1,4 @@
-// A link to a crate ends in a code such as "moor-4217", which has its road and its seed.
+// A link to a crate has a code such as "moor-4217", which gives its road and its seed.
 import ./packing { Seed }
 import ./road { Road }
 

@@ -15,11 +15,11 @@ spec fn game_on(progress: Progress, road: Road) -> Game? {
   progress.waiting.last_where(game => game.road == road)
 }
 
-// Sets the present game aside, and takes up the one on `road`. If that has none, `seed` starts one.
-pub fn Progress.go_to(edit self, road: Road, seed: Seed) {
+// Sets the present game aside, and takes up the one on `road`. If that has none, it starts one.
+pub fn Progress.go_to(edit self, road: Road, seed: Seed, is_by_ear: Bool) {
   claim @game.road == road
   claim @game == old @game or @waiting.has(old @game)
-  claim @game == (game_on(old self, road) else Game(road, seed))
+  claim @game == (game_on(old self, road) else Game(road, seed, is_by_ear))
   claim identical(@best, old @best)
   claim old @game.road == road or @waiting.all(game => game.road != road)
 
@@ -29,7 +29,7 @@ pub fn Progress.go_to(edit self, road: Road, seed: Seed) {
   }
 
   if @game.road == road { return }
-  next = @waiting.last_where(game => game.road == road) else Game(road, seed)
+  next = @waiting.last_where(game => game.road == road) else Game(road, seed, is_by_ear)
   @waiting.retain(game => game.road != road)
   @waiting.push(replace(edit @game, next))
 }
@@ -52,7 +52,7 @@ pub fn Progress.lift_cloth(edit self) {
   claim @game.is_lifted == (old @game.guess() is not none)
   claim @game.road == old @game.road and @game.seed == old @game.seed
   claim @game.bottles == old @game.bottles and @game.heard == old @game.heard
-  claim @game.was_helped == old @game.was_helped
+  claim @game.was_helped == old @game.was_helped and @game.is_by_ear == old @game.is_by_ear
   claim @waiting == old @waiting
 
   @game.lift_cloth()
@@ -61,8 +61,8 @@ pub fn Progress.lift_cloth(edit self) {
 }
 
 // Throws the present game away, for a new crate on the same road.
-pub fn Progress.repack(edit self, seed: Seed) {
-  claim identical(self, Progress { ..old self, game: Game(old @game.road, seed) })
+pub fn Progress.repack(edit self, seed: Seed, is_by_ear: Bool) {
+  claim identical(self, Progress { ..old self, game: Game(old @game.road, seed, is_by_ear) })
 
-  @game = Game(@game.road, seed)
+  @game = Game(@game.road, seed, is_by_ear)
 }

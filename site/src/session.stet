@@ -41,20 +41,25 @@ pub fn choose(crossing: Crossing) { @settings = crossing }
 
 pub fn stars_on(road: Road) -> Int { @saved.value.stars_on(road) }
 
-pub fn go_to(road: Road) {
-  fresh = new_seed()
-  @saved.change(it => it.go_to(road, fresh))
+pub fn go_to(road: Road) { go_to_or_start(road, new_seed(), @game.is_by_ear) }
+
+// The seed and the setting are used only if the road has no game yet.
+pub fn go_to_or_start(road: Road, seed: Seed, is_by_ear: Bool) {
+  @saved.change(it => it.go_to(road, seed, is_by_ear))
 }
 
 // Goes to a road to play, so a crate that's already been opened there is replaced.
 pub fn move_on_to(road: Road) {
+  was_by_ear = @game.is_by_ear
   go_to(road)
-  if @game.is_lifted { repack() }
+  if @game.is_lifted { load_crate(new_seed(), was_by_ear) }
 }
 
-pub fn repack() { load_crate(new_seed()) }
+pub fn repack() { load_crate(new_seed(), @game.is_by_ear) }
 
-pub fn load_crate(next: Seed) { _ = play((edit it) => it.repack(next)) }
+pub fn load_crate(next: Seed, is_by_ear: Bool) { _ = play((edit it) => it.repack(next, is_by_ear)) }
+
+pub fn set_by_ear(is_on: Bool) { _ = play((edit it) => it.game.set_by_ear(is_on)) }
 
 pub fn note_crossing(crossing: Crossing) -> Bool { play((edit it) => it.game.cross(crossing)) }
 

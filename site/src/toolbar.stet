@@ -32,7 +32,8 @@ action copy_link() {
   skip if running
 
   page = window.location.origin + window.location.pathname
-  address = "{page}?crate={link.code_of(session.road, session.seed)}"
+  setting = if session.game.is_by_ear { "&by=ear" } else { "" }
+  address = "{page}?crate={link.code_of(session.road, session.seed)}{setting}"
   if await Clipboard.write(address) {
     toasts.show(
       "Link copied. A friend who opens it gets this crate, with the cloth on.",
@@ -46,15 +47,16 @@ action copy_link() {
 // The code is taken out of the address, so that a reload doesn't bring back a finished crate.
 task open_linked_crate {
   code = router.query("crate") else return
+  is_by_ear = router.query("by") == "ear"
   router.replace("?")
   (road, seed) = link.read_code(code) else {
     toasts.show("That link doesn't lead to a crate.", kind: :warning)
     return
   }
 
-  session.go_to(road)
+  session.go_to_or_start(road, seed, is_by_ear)
   if session.seed != seed and await may_abandon("Open the crate from this link?") {
-    session.load_crate(seed)
+    session.load_crate(seed, is_by_ear)
   }
 }
 

@@ -1,5 +1,5 @@
 import test_tabs { BrowserTab, css, open_tab }
-import ./helpers { fill_in, lanes, open_with, rows, set_off }
+import ./helpers { fill_in, lanes, open_by_ear, open_with, rows, set_off }
 
 with test_tabs
 
@@ -112,6 +112,34 @@ test "a link to the player's own crate keeps their game, even once its cloth is 
   tab.click("Lift the cloth")
   tab.visit("/?crate=dairy-6")
   expect tab.is_visible("That's the crate!")
+}
+
+test "a link keeps the setting that it was copied with, and an old link opens an ordinary game" {
+  tab = open_by_ear("night-3")
+  set_off(tab, 240, "Wide")
+  shared = "/?crate=night-3&by=ear"
+  expect copy_link_in(tab).ends_with(shared)
+  friend = open_tab(shared, browser: "friend")
+  expect friend.is_checked("By ear") and rows(friend).is_empty()
+  expect copy_link_in(friend).ends_with(shared)
+  friend.click("New crate")
+  expect friend.is_checked("By ear") and not copy_link_in(friend).ends_with(shared)
+
+  // Dairy Lane has a game already, and Moor Road has none.
+  code = each("dairy-0", "moor-0")
+  friend.visit("/?crate={code}")
+  expect not friend.is_checked("By ear") and copy_link_in(friend).ends_with("/?crate={code}")
+  friend.visit("/?crate=dairy-1&by=ear")
+  expect friend.is_checked("By ear")
+}
+
+test "a link to a crate that's already held leaves its setting alone" {
+  tab = open_tab("/?crate=dairy-0")
+  tab.visit("/?crate=dairy-0&by=ear")
+  expect not tab.is_checked("By ear")
+  tab.click("By ear")
+  tab.visit("/?crate=dairy-0")
+  expect tab.is_checked("By ear")
 }
 
 test "a broken link says so" {

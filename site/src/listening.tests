@@ -1,0 +1,95 @@
+import test_tabs { BrowserTab, css, open_tab }
+import ./helpers { fill_in, go_to, open_by_ear, set_off }
+import ./shaking { Level }
+
+with test_tabs
+
+test "the switch is off for a new player, and free until the first crossing" {
+  tab = open_tab("/")
+  expect not tab.is_checked("By ear")
+  fill_in(tab, [1, 2, 3])
+  tab.click("Test-drive my guess")
+  for is_on in [true, false, true] {
+    tab.click("By ear")
+    expect tab.is_checked("By ear") == is_on and tab.count(css("dialog")) == 0
+  }
+
+  tab.reload()
+  expect tab.is_checked("By ear")
+}
+
+test "an ordinary game can't go by ear after a crossing" {
+  tab = open_tab("/")
+  set_off(tab, 90, "Close")
+  expect tab.is_disabled("By ear") and not tab.is_checked("By ear")
+}
+
+test "after a crossing, turning it off asks first and is for good" {
+  tab = open_by_ear("dairy-0")
+  set_off(tab, 90, "Close")
+  saved = tab.stored(:local, "progress")
+  tab.click("By ear")
+  tab.click("Keep listening")
+  expect tab.is_checked("By ear") and tab.stored(:local, "progress") == saved
+  tab.click("By ear")
+  tab.click("Turn it off")
+  expect tab.is_disabled("By ear") and not tab.is_checked("By ear")
+  tab.reload()
+  expect tab.is_disabled("By ear") and not tab.is_checked("By ear")
+}
+
+test "lifting the cloth locks the switch, even with no crossing" {
+  tab = open_tab("/")
+  is_on = each(true, false)
+  if is_on { tab.click("By ear") }
+  lift_on(tab, [1, 1, 1])
+  expect tab.is_disabled("By ear") and tab.is_checked("By ear") == is_on
+}
+
+fn lift_on(tab: BrowserTab, guess: [Level]) {
+  fill_in(tab, guess)
+  tab.click("Lift the cloth")
+}
+
+test "a new game starts with the setting of the game just left" {
+  set_time_limit(120s)
+  is_on = each(true, false)
+  tab = open_tab("/?crate=orchard-0")
+
+  // Orchard Track has a finished game with the other setting.
+  if not is_on { tab.click("By ear") }
+  lift_on(tab, [1, 1, 1, 1])
+  tab.visit("/?crate=dairy-0")
+  if is_on { tab.click("By ear") }
+  match each("New crate", "Moor Road", "Another crate", "On to Orchard Track") {
+    "New crate" => tab.click("New crate")
+    "Moor Road" => go_to(tab, "Moor Road")
+    button => {
+      lift_on(tab, [2, 3, 1])
+      tab.click(button)
+    }
+  }
+
+  expect tab.is_enabled("By ear") and tab.is_checked("By ear") == is_on
+}
+
+test "each road's game keeps its own setting" {
+  tab = open_tab("/")
+  go_to(tab, "Moor Road")
+  tab.click("By ear")
+  go_to(tab, "Dairy Lane")
+  expect not tab.is_checked("By ear")
+  go_to(tab, "Moor Road")
+  expect tab.is_checked("By ear")
+}
+
+test "a yes to turning it off doesn't touch a game that another tab has swapped in" {
+  first = open_by_ear("dairy-0")
+  set_off(first, 90, "Close")
+  first.click("By ear")
+  second = open_tab("/")
+  go_to(second, "Moor Road")
+  set_off(second, 90, "Close")
+  first.click("Turn it off")
+  expect first.is_checked("By ear") and second.is_checked("By ear")
+}

@@ -1,5 +1,6 @@
 // What a listener counts. The page's advice is worked out from these counts and not from the crate,
 // so it can't tell more than they do.
+import json { Json }
 import ./crate { listen }
 import ./packing { sound_alike }
 import ./road { Road }
@@ -7,6 +8,8 @@ import ./shaking { Crossing, Level }
 
 // A level has as many bottles on one crossing as on any other, so they all share its count.
 pub type Subject = bottles(Level) | clinks(Crossing)
+
+pub Subject is Json
 
 // `number` is none while the count is blank.
 pub data Count { subject: Subject, number: Int? }
@@ -17,6 +20,11 @@ pub fn Subject.number_in(self, crate: [Level]) -> Int {
     :bottles(level) => crate.count(it => it == level)
     :clinks(crossing) => listen(crate, crossing).clinks
   }
+}
+
+// The highest number that can be written for it.
+pub fn Subject.most_on(self, road: Road) -> Int {
+  if self is :bottles(_) { road.slots } else { road.slots - 1 }
 }
 
 pub fn Subject.is_heard_on(self, crossing: Crossing) -> Bool {

@@ -5,13 +5,28 @@ import ./road { Road }
 import ./shaking { Crossing, Level }
 
 // The count of bottles comes first, since the clinks can't be judged until that's right.
-pub type Fit = fits | wrong_bottles | wrong_clinks(in_guess: Int)
+// A row is undecided if nothing in it rules the guess out, but it has a blank.
+pub type Fit = fits | undecided | wrong_bottles | wrong_clinks(in_guess: Int)
+
+pub fn Fit.is_misfit(self) -> Bool { self is :wrong_bottles | :wrong_clinks(_) }
 
 pub fn fit_of(guess: [Level], counts: [Count], crossing: Crossing) -> Fit {
-  broken = counts.filter(count => count.subject.is_heard_on(crossing) and count.rules_out(guess))
+  // A blank rules nothing out, but its row never fits.
+  claim result.is_misfit() == any count in counts {
+    count.subject.is_heard_on(crossing)
+      and count.number is not none
+      and count.number != count.subject.number_in(guess)
+  }
+
+  claim (result == :fits) == every count in counts {
+    if count.subject.is_heard_on(crossing) { count.number == count.subject.number_in(guess) }
+  }
+
+  row = counts.filter(count => count.subject.is_heard_on(crossing))
+  broken = row.filter(count => count.rules_out(guess))
   if broken.any(count => count.subject is :bottles(_)) { return :wrong_bottles }
   if not broken.is_empty() { return :wrong_clinks(listen(guess, crossing).clinks) }
-  :fits
+  if row.any(count => count.number is none) { :undecided } else { :fits }
 }
 
 // By the true counts, a guess fits a crossing exactly if it would have sounded as the crate did.

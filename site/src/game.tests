@@ -59,3 +59,17 @@ test "a game reads back from JSON, unless it has the wrong number of bottles" {
   expect json.try_decode<Game>(text) == game
   expect json.try_decode<Game>(text.replace("dairy", "night")) is none
 }
+
+test "only a count that's been heard can be written, and only within its range" {
+  var game = Game(:dairy, 0, is_by_ear: true)
+  game.cross(one_and_two)
+  game.write(:bottles(1), 3)
+  game.write(:clinks(one_and_two), 2)
+  before = game
+  game.write(:bottles(1), each(-1, 4))
+  game.write(:clinks(one_and_two), 3)
+  game.write(:bottles(3), 1)
+  game.write(:clinks(only_two), 0)
+  expect game == before and game.written_counts().map(it => it.number) == [some(3), none, some(2)]
+  expect json.try_decode<Game>(json.encode(game)) == game
+}

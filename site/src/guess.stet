@@ -19,7 +19,7 @@ fn misfit_numbers() -> List<Text> {
   guess = session.guess else return []
   var numbers = List<Text>()
   for index, crossing in session.game.heard {
-    if known.crossings.has(crossing) and fit_of(guess, known.counts, crossing) != :fits {
+    if known.crossings.has(crossing) and fit_of(guess, known.counts, crossing).is_misfit() {
       numbers.push("{index + 1}")
     }
   }
@@ -38,12 +38,20 @@ fn advice() -> Text {
   }
 
   if known.crossings.is_empty() { return "There's no trace to check it against yet." }
-  if @misfits.is_empty() { return "It fits every trace so far." }
+  if @misfits.is_empty() {
+    blanks = known.counts.count(count => count.number is none)
+    if blanks > 0 {
+      return "Nothing rules it out, but {blanks.with_noun("count is", "counts are")} blank."
+    }
+
+    return "It fits every {if session.is_counting { "count" } else { "trace" }} so far."
+  }
+
   noun = if @misfits.size == 1 { "crossing" } else { "crossings" }
   "It doesn't fit {noun} {words.listed(@misfits)}."
 }
 
-// There's only one guess, so the player is warned if their own traces have ruled it out.
+// There's only one guess, so the player is warned if their own ledger has ruled it out.
 action lift_cloth() {
   skip if running
 

@@ -77,3 +77,18 @@ pub fn go_to(tab: BrowserTab, road: Str) { tab.click(css("[role=tab]", showing: 
 pub fn fill_in(tab: BrowserTab, guess: [Level]) {
   for slot, level in guess { tab.click("Bottle {slot + 1}, level {level}") }
 }
+
+// Writes a row of the ledger from the left, where "?" is a blank.
+pub fn write_row(tab: BrowserTab, crossing: Int, numbers: Str) {
+  fields = count_fields(tab, crossing)
+  for index, number in numbers.split(' ').list() { tab.type(fields[index], number) }
+}
+
+pub fn written_row(tab: BrowserTab, crossing: Int) -> Text {
+  count_fields(tab, crossing).map(field => tab.value(field).pad_end(1, fill: '?')).join(" ")
+}
+
+fn count_fields(tab: BrowserTab, crossing: Int) -> List<Text> {
+  levels = Road.night.all_levels().map(level => "Level {level} bottles, crossing {crossing}")
+  levels.filter(label => tab.is_visible(label)) + ["Clinks, crossing {crossing}"]
+}

@@ -37,6 +37,8 @@
 }
 
 .fit.misfit { color: var(--primary-text) }
+.fit.undecided { color: var(--muted-foreground); font-weight: 400 }
+.legend { margin: 0; color: var(--muted-foreground); font-size: 0.8125rem }
 
 /* A narrow panel has no room for the speed and the spacing. The trace has them. */
 @container logbook (max-width: 28rem) {

@@ -2,6 +2,7 @@
 import fields
 import icons { Icon }
 import extra/data_table
+import ./count_field { CountField }
 import ./crate { listen }
 import ./driving
 import ./fit { fit_of }
@@ -10,17 +11,13 @@ import ./session
 import ./shaking { Crossing, Level }
 import ./words
 
-data Entry { number: Int, settings: Text, clinks: Int }
+data Entry { number: Int, settings: Text }
 
 Entry is fields.Fields
 
-live entries = List.filled_by(session.game.heard.size, index => {
-  crossing = session.game.heard[index]
-  Entry {
-    number: index + 1,
-    settings: words.settings(crossing),
-    clinks: listen(session.crate, crossing).clinks,
-  }
+live entries = List.filled_by(session.game.heard.size, index => Entry {
+  number: index + 1,
+  settings: words.settings(session.game.heard[index]),
 })
 
 // A level's column has that level's number as its field.
@@ -31,7 +28,7 @@ live columns = [
   + session.road.all_levels()
     .map(level => data_table.column("{level}", "L{level}", has_data: false))
   + [
-    data_table.column("clinks", "Clinks", sortable: false),
+    data_table.column("clinks", "Clinks", has_data: false),
     data_table.column("fit", "Your guess", has_data: false),
   ]
 
@@ -45,6 +42,9 @@ pub view Ledger() {
   <data_table.Table class="ledger" table={@table} label="Crossings" cards={false}>
     view cell(entry, field) { <Cell entry={entry} field={field}/> }
   </data_table.Table>
+  if session.is_counting {
+    <p class="legend">"Write how many bottles you hear at each level, and how many clinks."</p>
+  }
 }
 
 view Cell(entry: Entry, field: Str) {
@@ -54,13 +54,11 @@ view Cell(entry: Entry, field: Str) {
   match field {
     "number" => <Replay number={entry.number} crossing={crossing}/>
     "settings" => "{entry.settings}"
-    "clinks" => <b>
-      if is_told { "{entry.clinks}" } else { "…" }
-    </b>
+    "clinks" => <Clinks number={entry.number} crossing={crossing} is_told={is_told}/>
     "fit" => if is_told { <GuessFit crossing={crossing}/> }
     else => {
       level = Level.of(field.to_int() else 0) else panic("every other column is a level's")
-      <Rattles crossing={crossing} level={level} is_told={is_told}/>
+      <Rattles number={entry.number} crossing={crossing} level={level} is_told={is_told}/>
     }
   }
 }
@@ -77,15 +75,28 @@ view Replay(number: Int, crossing: Crossing) {
 }
 
 // A level that the crossing didn't shake gets no count, which isn't the same as a count of zero.
-view Rattles(crossing: Crossing, level: Level, is_told: Bool) {
-  live count = listen(session.crate, crossing).rattles_at(level)
-
-  if crossing.shakes(level) {
-    <span class="count level-{level}" class.some={is_told and @count > 0}>
-      if is_told { "×{@count}" } else { "…" }
-    </span>
-  } else {
+view Rattles(number: Int, crossing: Crossing, level: Level, is_told: Bool) {
+  if not crossing.shakes(level) {
     <span class="still" role="img" aria-label="not shaken">"·"</span>
+  } else if session.is_counting {
+    <div class="level-{level}">
+      <CountField subject={:bottles(level)} label="Level {level} bottles, crossing {number}"/>
+    </div>
+  } else {
+    count = listen(session.crate, crossing).rattles_at(level)
+    <span class="count level-{level}" class.some={is_told and count > 0}>
+      if is_told { "×{count}" } else { "…" }
+    </span>
+  }
+}
+
+view Clinks(number: Int, crossing: Crossing, is_told: Bool) {
+  if session.is_counting {
+    <CountField subject={:clinks(crossing)} label="Clinks, crossing {number}"/>
+  } else {
+    <b>
+      if is_told { "{listen(session.crate, crossing).clinks}" } else { "…" }
+    </b>
   }
 }
 
@@ -93,10 +104,13 @@ view GuessFit(crossing: Crossing) {
   guess = session.guess else return
   fit = fit_of(guess, known.counts, crossing)
 
-  <span class="fit" class.misfit={fit != :fits}>
-    <Icon name={if fit == :fits { icons.check } else { icons.x }}/>
+  <span class="fit" class.misfit={fit.is_misfit()} class.undecided={fit == :undecided}>
+    if fit != :undecided {
+      <Icon name={if fit == :fits { icons.check } else { icons.x }}/>
+    }
     match fit {
       :fits => "fits"
+      :undecided => "can't tell"
       :wrong_bottles => "bottles"
       :wrong_clinks(count) => "{count.with_noun("clink", "clinks")}"
     }

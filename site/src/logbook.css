@@ -1,5 +1,6 @@
 #tally b { color: var(--foreground) }
 #tally b.settled { color: var(--good) }
+#tally b.impossible { color: var(--primary-text) }
 
 .logbook { container: logbook / inline-size; gap: 0.5rem }
 .run { padding: 0.375rem 0.625rem; border: 1px solid var(--rule); border-radius: 10px }

@@ -22,8 +22,10 @@ pub view Logbook() {
       <h2>"Traces"</h2>
       <p id="tally" role="status">
         "{@heard.size.with_noun("crossing", "crossings")}, par {session.road.par} · "
-        <b class.settled={@possible == 1}>
-          if @possible == 1 {
+        <b class.settled={@possible == 1} class.impossible={@possible == 0}>
+          if @possible == 0 {
+            "no arrangement fits your counts. Try listening again."
+          } else if @possible == 1 {
             "only one arrangement fits"
           } else {
             "{@possible.with_commas()} arrangements fit"

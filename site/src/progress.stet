@@ -53,6 +53,7 @@ pub fn Progress.lift_cloth(edit self) {
   claim @game.road == old @game.road and @game.seed == old @game.seed
   claim @game.bottles == old @game.bottles and @game.heard == old @game.heard
   claim @game.was_helped == old @game.was_helped and @game.is_by_ear == old @game.is_by_ear
+  claim identical(@game.written, old @game.written)
   claim @waiting == old @waiting
 
   @game.lift_cloth()

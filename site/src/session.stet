@@ -1,5 +1,6 @@
 // The game that's being played, and the settings for its next crossing.
 import storage
+import ./counts { Subject }
 import ./game { Game }
 import ./packing { Seed, pack }
 import ./progress { Progress }
@@ -24,6 +25,7 @@ pub live road = @game.road
 pub live seed = @game.seed
 pub live crate = pack(@road, @seed)
 pub live guess = @game.guess()
+pub live is_counting = @game.is_counting()
 pub live verdict = @game.verdict(@crate)
 
 var settings = Crossing { speed: 90, spacing: :close }
@@ -62,6 +64,8 @@ pub fn load_crate(next: Seed, is_by_ear: Bool) { _ = play((edit it) => it.repack
 pub fn set_by_ear(is_on: Bool) { _ = play((edit it) => it.game.set_by_ear(is_on)) }
 
 pub fn note_crossing(crossing: Crossing) -> Bool { play((edit it) => it.game.cross(crossing)) }
+
+pub fn write(subject: Subject, number: Int?) { _ = play((edit it) => it.game.write(subject, number)) }
 
 pub fn note_help() -> Bool { play((edit it) => it.game.note_help()) }
 

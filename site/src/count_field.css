@@ -1,0 +1,28 @@
+/* It takes the color of its cell's level, if it has one. */
+select.count-field {
+  --tint: var(--level, var(--muted-foreground));
+  appearance: none;
+  display: block;
+  width: 100%;
+  min-width: 1.625rem;
+  max-width: 3rem;
+  height: 1.875rem;
+  min-height: 0;
+  margin: 0.0625rem auto;
+  padding: 0;
+  border: 1px solid color-mix(in oklab, var(--tint) 70%, var(--foreground));
+  border-radius: 6px;
+  background: color-mix(in srgb, var(--tint) 20%, var(--sheet));
+  box-shadow: none;
+  color: var(--foreground);
+  font-size: 1rem;
+  font-weight: 700;
+  line-height: 1;
+  text-align: center;
+  text-align-last: center;
+  cursor: pointer;
+}
+
+select.count-field.some { background: var(--tint); color: var(--ink) }
+select.count-field.blank { border-style: dashed; color: var(--muted-foreground); font-weight: 400 }
+option { background: var(--sheet); color: var(--foreground) }

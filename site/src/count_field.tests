@@ -1,0 +1,129 @@
+import test_tabs { BrowserTab, css, open_tab, wait }
+import ./helpers {
+  drive, fill_in, go_to, open_by_ear, rows, set_off, tally, write_row, written_row,
+}
+
+with test_tabs
+
+const level_1 = "Level 1 bottles, crossing 1"
+
+// This crate is 2 3 1, and the crossing sounds a 1, a 2 and no clink.
+fn open_crossed() -> BrowserTab {
+  tab = open_by_ear("dairy-0")
+  drive(tab, 90, "Close")
+  tab
+}
+
+fn marks(tab: BrowserTab) -> List<Text> { tab.texts(css(".fit, #advice")) }
+
+test "counts start blank, and each one narrows down the arrangements" {
+  tab = open_crossed()
+  expect written_row(tab, 1) == "? ? ?" and tally(tab) == "1 crossing, par 3 · 18 arrangements fit"
+  for (numbers, left) in [
+    ("1 ? ?", "7 arrangements fit"),
+    ("1 1 ?", "3 arrangements fit"),
+    ("1 1 0", "only one arrangement fits"),
+    ("1 1 1", "2 arrangements fit"),
+    ("2 2 0", "no arrangement fits your counts. Try listening again."),
+    ("? ? ?", "18 arrangements fit"),
+  ] {
+    write_row(tab, 1, numbers)
+    expect tally(tab) == "1 crossing, par 3 · {left}"
+  }
+}
+
+test "a level's count goes up to the number of slots, and the clinks' to one fewer" {
+  tab = open_crossed()
+  expect tab.texts(css("[aria-label='{level_1}'] option")) == ["?", "0", "1", "2", "3"]
+  expect tab.texts(css("[aria-label^=Clinks] option")) == ["?", "0", "1", "2"]
+}
+
+test "a blank rules nothing out, but its row never fits" {
+  tab = open_crossed()
+  fill_in(tab, [1, 3, 2])
+  for (numbers, fit, advice) in [
+    ("1 1 0", "fits", "It fits every count so far."),
+    ("1 ? 0", "can't tell", "Nothing rules it out, but 1 count is blank."),
+    ("? ? 1", "0 clinks", "It doesn't fit crossing 1."),
+    ("? 2 1", "bottles", "It doesn't fit crossing 1."),
+    ("? ? ?", "can't tell", "Nothing rules it out, but 3 counts are blank."),
+  ] {
+    write_row(tab, 1, numbers)
+    expect marks(tab) == [fit, advice]
+  }
+
+  fill_in(tab, [3, 3, 3])
+  tab.click("Lift the cloth")
+  expect tab.is_visible("Not this time")
+}
+
+test "a wrong guess that fits a wrong count gets no warning, and loses" {
+  tab = open_crossed()
+  write_row(tab, 1, "1 1 1")
+  fill_in(tab, [1, 2, 3])
+  expect marks(tab)[0] == "fits"
+  tab.click("Lift the cloth")
+  expect tab.is_visible("Not this time")
+}
+
+test "a right guess that a wrong count rules out gets the warning, and then all three stars" {
+  tab = open_crossed()
+  write_row(tab, 1, "1 1 1")
+  fill_in(tab, [2, 3, 1])
+  expect marks(tab)[0] == "0 clinks"
+  tab.click("Lift the cloth")
+  expect tab.is_visible("You get one guess. It doesn't fit crossing 1.")
+  tab.click("Lift it")
+  expect tab.count(css("#verdict .won")) == 3 and tab.count(css(".count-field")) == 0
+}
+
+test "rows share their levels' counts, which outlast a reload and a visit to another road" {
+  set_time_limit(120s)
+  tab = open_by_ear("night-3")
+  drive(tab, 240, "Wide")
+  write_row(tab, 1, "0 1 2 2")
+  expect tally(tab) == "1 crossing, par 7 · 48 arrangements fit"
+  drive(tab, 420, "Wide")
+  expect written_row(tab, 2) == "1 2 ? ? ?"
+  write_row(tab, 2, "1 2 1 2 5")
+  tab.reload()
+  go_to(tab, "Moor Road")
+  go_to(tab, "Night Run")
+  expect written_row(tab, 1) == "0 1 2 2" and written_row(tab, 2) == "1 2 1 2 5"
+  expect tally(tab) == "2 crossings, par 7 · 18 arrangements fit"
+  write_row(tab, 2, "? 3")
+  expect written_row(tab, 1) == "0 ? 3 2"
+}
+
+test "a count can be typed while the truck runs, and keeps the focus when it stops" {
+  tab = open_by_ear("dairy-0")
+  set_off(tab, 90, "Close")
+  tab.focus(level_1)
+  for (key, number) in [
+    ("1", "1"), ("2", "2"), ("9", "2"), ("backspace", ""), ("down", "0"), ("down", "1"),
+  ] {
+    tab.press(key)
+    expect tab.value(level_1) == number
+  }
+
+  expect tab.count(css(".pen")) == 3 and tally(tab) == "1 crossing, par 3 · 7 arrangements fit"
+  wait(6s)
+  expect tab.is_focused(level_1) and written_row(tab, 1) == "1 ? ?"
+}
+
+test "turning By ear off shows the true counts in place of the player's" {
+  tab = open_crossed()
+  write_row(tab, 1, "2 2")
+  tab.click("By ear")
+  tab.click("Turn it off")
+  expect rows(tab) == ["1 0.9 m/s, 10 cm ×1 ×1 · 0"]
+  expect tally(tab) == "1 crossing, par 3 · only one arrangement fits"
+}
+
+test "two tabs write in one ledger" {
+  first = open_crossed()
+  second = open_tab("/")
+  first.type(level_1, "1")
+  second.type("Clinks, crossing 1", "0")
+  expect written_row(first, 1) == "1 ? 0" and written_row(second, 1) == "1 ? 0"
+}

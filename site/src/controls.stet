@@ -2,13 +2,14 @@
 import icons { Icon }
 import widgets/dialog
 import widgets/toasts
+import ./counts { Count }
 import ./deduction
 import ./dial { Dial }
 import ./driving
 import ./known
 import ./road { lowest_speed, speed_step }
 import ./session
-import ./shaking { Spacing }
+import ./shaking { Crossing, Spacing }
 import ./words
 
 // Says what the chosen crossing would shake, and warns if it would be wasted.
@@ -24,12 +25,34 @@ fn forecast() -> Text {
 action give_hint() {
   skip if running
 
-  before = session.game
-  crossing = deduction.most_telling(session.road, known.counts) else {
-    toasts.show("You've heard enough. Only one arrangement fits your traces.")
-    return
+  match deduction.hint_for(session.road, known.counts) {
+    :fill_blanks => toasts.show("Fill in the blank counts first: {blank_counts()}.")
+    :nothing_fits => toasts.show("No crossing can help, since no arrangement fits your counts.")
+    :all_sound_alike =>
+      toasts.show("No crossing can help, since the arrangements that are left all sound alike.")
+    :heard_enough => {
+      evidence = if session.is_counting { "counts" } else { "traces" }
+      toasts.show("You've heard enough. Only one arrangement fits your {evidence}.")
+    }
+    :cross(crossing) => await ask_the_driver(crossing)
+  }
+}
+
+fn blank_counts() -> Text {
+  levels = session.road.all_levels()
+    .filter(level => known.counts.has(Count { subject: :bottles(level), number: none }))
+  var rows = List<Text>(), parts = List<Text>()
+  for index, crossing in session.game.heard {
+    if not session.game.written.has(:clinks(crossing)) { rows.push("{index + 1}") }
   }
 
+  if not levels.is_empty() { parts.push(words.levels(levels)) }
+  if not rows.is_empty() { parts.push("the clinks of {words.crossings(rows)}") }
+  parts.join(", and ")
+}
+
+fn ask_the_driver(crossing: Crossing) {
+  before = session.game
   if not before.was_helped {
     is_sure = await dialog.confirm(
       "Ask the driver?",

@@ -1,5 +1,5 @@
 import test_tabs { BrowserTab, css, open_tab, wait }
-import ./helpers { drive, fill_in, go_to, open_with, rows, set_off, tally }
+import ./helpers { drive, fill_in, go_to, open_by_ear, open_with, rows, set_off, tally, write_row }
 import ./packing { pack }
 import ./road { Road }
 import ./shaking { Crossing }
@@ -87,6 +87,54 @@ test "a hint costs nothing if it's declined, or if there's nothing left to learn
   fill_in(tab, [2, 1, 3])
   tab.click("Lift the cloth")
   expect tab.count(css("#verdict .won")) == 3
+}
+
+test "by ear, a hint that only asks for blanks or says that nothing can help is free" {
+  tab = open_by_ear("dairy-0")
+  drive(tab, 90, "Close")
+  for (numbers, answer) in [
+    ("? ? ?", "Fill in the blank counts first: levels 1 and 2, and the clinks of crossing 1."),
+    ("3 ? 2", "Fill in the blank counts first: level 2."),
+    ("1 1 ?", "Fill in the blank counts first: the clinks of crossing 1."),
+    ("2 2 0", "No crossing can help, since no arrangement fits your counts."),
+    ("1 1 0", "You've heard enough. Only one arrangement fits your counts."),
+  ] {
+    write_row(tab, 1, numbers)
+    tab.click("Hint")
+    expect tab.is_visible(answer) and tab.count(css("dialog")) == 0
+  }
+
+  fill_in(tab, [2, 3, 1])
+  tab.click("Lift the cloth")
+  expect tab.count(css("#verdict .won")) == 3
+}
+
+// They're 1 1 1 4 1 and 1 1 4 1 1.
+test "by ear, no crossing can help if the counts leave two arrangements that sound alike" {
+  tab = open_by_ear("moor-0")
+  drive(tab, 270, "Wide")
+  write_row(tab, 1, "4 0 0 2")
+  expect tally(tab) == "1 crossing, par 5 · 2 arrangements fit"
+  saved = tab.stored(:local, "progress")
+  tab.click("Hint")
+  expect tab.is_visible(
+    "No crossing can help, since the arrangements that are left all sound alike."
+  )
+  expect tab.stored(:local, "progress") == saved and tab.value("Speed") == "270"
+}
+
+// With its true counts, this crate would need no hint.
+test "by ear, a hint follows a wrong count, and costs the third star" {
+  tab = open_by_ear("dairy-0")
+  drive(tab, 90, "Close")
+  write_row(tab, 1, "1 1 1")
+  tab.click("Hint")
+  tab.click("Ask")
+  expect tab.is_visible("Try shaking levels 2 and 3. The controls are set.")
+  write_row(tab, 1, "1 1 0")
+  fill_in(tab, [2, 3, 1])
+  tab.click("Lift the cloth")
+  expect tab.texts(css("#verdict .won b")) == ["Right", "Certain"]
 }
 
 test "the slider stays put while the forecast changes" {

@@ -33,22 +33,46 @@ pub fn is_certain(road: Road, crate: [Level], heard: [Crossing]) -> Bool {
     .all(other => not sound_alike(other, crate, heard) or is_same_or_mirrored(other, crate))
 }
 
-// The crossing that's likely to leave the fewest arrangements, or none if there's no more to learn.
-pub fn most_telling(road: Road, counts: [Count]) -> Crossing? {
-  claim if result is some(crossing) { road.offers(crossing) }
+// Only `cross` tells the player anything that they don't know, so only it costs a star.
+pub type Hint = fill_blanks | nothing_fits | heard_enough | all_sound_alike | cross(Crossing)
 
-  possible = still_possible(road, counts)
-  first = try possible.first()
-  if possible.all(row => is_same_or_mirrored(row, first)) { return none }
-  distinct_crossings(road).min_by(crossing => confusion(possible, crossing))
+// Two arrangements fit the counts, and a crossing on offer tells them apart.
+spec fn can_narrow(road: Road, counts: [Count]) -> Bool {
+  any a: List<Level> {
+    is_possible(road, counts, a) and any b: List<Level> {
+      is_possible(road, counts, b) and not sound_alike(a, b, road.crossings())
+    }
+  }
 }
 
-// By the true counts, there's a hint exactly while another arrangement still fits.
+// The crossing that's likely to leave the fewest arrangements, or why there's none to suggest.
+pub fn hint_for(road: Road, counts: [Count]) -> Hint {
+  spec has_blank = any count in counts { count.number is none }
+  claim (result == :fill_blanks) == has_blank
+  claim (result is :cross(_)) == (not has_blank and can_narrow(road, counts))
+  claim if result is :cross(crossing) { road.offers(crossing) }
+  claim (result == :nothing_fits)
+    == (not has_blank and every row: List<Level> { not is_possible(road, counts, row) })
+
+  if counts.any(count => count.number is none) { return :fill_blanks }
+  possible = still_possible(road, counts)
+  first = possible.first() else return :nothing_fits
+  if possible.all(row => is_same_or_mirrored(row, first)) { return :heard_enough }
+
+  // Wrong counts can leave only crates that would have been repacked.
+  crossings = road.crossings()
+  if possible.all(row => sound_alike(row, first, crossings)) { return :all_sound_alike }
+  best = distinct_crossings(road).min_by(crossing => confusion(possible, crossing))
+  :cross(best else panic("every road offers a crossing"))
+}
+
+// By the true counts, there's a crossing to suggest exactly while another arrangement still fits.
 pub proof fn hints_last_until_certain(road: Road, crate: [Level], heard: [Crossing]) {
   require road.allows(crate)
 
-  claim (most_telling(road, true_counts(road, crate, heard)) is none)
-    == is_certain(road, crate, heard)
+  spec hint = hint_for(road, true_counts(road, crate, heard))
+  claim (hint == :heard_enough) == is_certain(road, crate, heard)
+  claim if is_distinguishable(road, crate) { hint is :heard_enough | :cross(_) }
 }
 
 // Neither the hint nor the count of arrangements says more than the crossings have. Any other crate
@@ -61,8 +85,8 @@ pub proof fn advice_gives_nothing_away(
 ) {
   require road.allows(crate) and road.allows(other) and sound_alike(crate, other, heard)
 
-  claim most_telling(road, true_counts(road, crate, heard))
-    == most_telling(road, true_counts(road, other, heard))
+  claim hint_for(road, true_counts(road, crate, heard))
+    == hint_for(road, true_counts(road, other, heard))
   claim count_possible(road, true_counts(road, crate, heard))
     == count_possible(road, true_counts(road, other, heard))
 

@@ -11,7 +11,10 @@ fn count_left(road: Road, crate: [Level], heard: [Crossing]) -> Int {
 }
 
 fn suggestion(road: Road, crate: [Level], heard: [Crossing]) -> Crossing? {
-  most_telling(road, true_counts(road, crate, heard))
+  hint = hint_for(road, true_counts(road, crate, heard))
+  if hint is :cross(crossing) { return crossing }
+  expect hint == :heard_enough
+  none
 }
 
 test "each crossing narrows down the arrangements" {
@@ -111,6 +114,44 @@ test "the hints, and the arrangements that each leaves, are what they've always 
   }
 
   expect steps.join(", ") == expected
+}
+
+// The counts come from any arrangement, even one that's never packed, and some are then spoiled.
+test "whatever is written, the count agrees with a plain search, and a suggestion can narrow it" (
+  choices: [u8; 3],
+  source: u16,
+  slips: [u8; 7],
+) {
+  set_time_limit(120s)
+  crossings = Road.moor.crossings()
+  heard = Set.of(choices[..1 + source % 3].map(it => crossings[Int(it) % crossings.size])).keys()
+  rows = Road.moor.arrangements()
+  var counts = true_counts(:moor, rows[Int(source) % rows.size], heard)
+  for index, edit count in counts {
+    if slips[index] % 12 == 5 { count.number = none }
+    if slips[index] % 12 == 7 { count.number = Int(slips[index]) % 5 }
+  }
+
+  left = rows.filter(row => row <= row.reversed() and counts.all(it => suits_by_hand(row, it)))
+  expect count_possible(:moor, counts) == left.size
+  telling = crossings.filter(it => left.any(row => sounds_of(row, it) != sounds_of(left[0], it)))
+  hint = hint_for(:moor, counts)
+  expect (hint == :fill_blanks) == counts.any(it => it.number is none)
+  match hint {
+    :fill_blanks => {}
+    :nothing_fits => expect left.is_empty()
+    :heard_enough => expect left.size == 1
+    :all_sound_alike => expect left.size > 1 and telling.is_empty()
+    :cross(crossing) => expect telling.has(crossing)
+  }
+}
+
+fn suits_by_hand(row: [Level], count: Count) -> Bool {
+  number = count.number else return true
+  match count.subject {
+    :bottles(level) => row.filter(it => it == level).size == number
+    :clinks(crossing) => sounds_of(row, crossing).1 == number
+  }
 }
 
 // Tries each choice of up to `left` more crossings on a group of arrangements that have sounded

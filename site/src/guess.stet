@@ -47,8 +47,7 @@ fn advice() -> Text {
     return "It fits every {if session.is_counting { "count" } else { "trace" }} so far."
   }
 
-  noun = if @misfits.size == 1 { "crossing" } else { "crossings" }
-  "It doesn't fit {noun} {words.listed(@misfits)}."
+  "It doesn't fit {words.crossings(@misfits)}."
 }
 
 // There's only one guess, so the player is warned if their own ledger has ruled it out.

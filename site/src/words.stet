@@ -26,6 +26,10 @@ pub fn levels(levels: [Level]) -> Text {
   "{noun} {listed(levels.map(level => "{level}"))}"
 }
 
+pub fn crossings(numbers: [Text]) -> Text {
+  "{if numbers.size == 1 { "crossing" } else { "crossings" }} {listed(numbers)}"
+}
+
 expect speed(90) == "0.9 m/s" and speed(300) == "3.0 m/s"
 expect rate(Crossing { speed: 90, spacing: :wide }) == "4.5 bumps a second"
 expect levels([2]) == "level 2" and levels([1, 2, 3]) == "levels 1, 2 and 3"

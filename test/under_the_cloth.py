@@ -3,6 +3,8 @@
 
 It plays the same game on two crates that differ in every slot, but that sound alike on the
 crossings made. Every frame's whole markup, and every sound's samples, have to be the same.
+
+Then it plays by ear on two crates that don't sound alike, and the markup still has to be the same.
 """
 import os
 import sys
@@ -15,6 +17,12 @@ PAIRS = [
     ("night-25", "night-35", 90, 120, 180),  # 4 2 2 4 1 4 and 5 3 1 3 2 2
     ("night-4", "night-36", 210, 270, 60),  # 1 1 5 3 4 2 and 2 5 2 1 3 4
     ("night-8", "night-20", 270, 300, 120),  # 4 2 1 1 5 4 and 5 3 2 4 4 2
+]
+
+# Two crates, and two speeds at which they sound different over close bars.
+PAIRS_BY_EAR = [
+    ("dairy-0", "dairy-1", 90, 150),  # 2 3 1 and 3 2 2
+    ("night-3", "night-4", 90, 150),  # 5 4 3 2 3 5 and 1 1 5 3 4 2
 ]
 
 
@@ -48,6 +56,38 @@ def game(first_speed, second_speed):
         click("Cancel"),
         click("How to play"),
         click("Got it"),
+    ]
+
+
+def write(label, number):
+    return f"player.write('{label}', '{number}').then(() => camera.roll(0.2))"
+
+
+def game_by_ear(slots, first_speed, second_speed):
+    """Writes counts that are blank, impossible and possible, and asks the page about each."""
+    return [
+        click("By ear"),
+        drive(first_speed, 1),
+        write("Level 1 bottles, crossing 1", 1),
+        "camera.roll(5)",
+        click("Hint"),
+        *[click(f"Bottle {slot}, level {level}") for slot, level in enumerate("132345"[:slots], 1)],
+        write("Level 2 bottles, crossing 1", 1),
+        write("Clinks, crossing 1", 2),
+        click("Hint"),
+        write("Clinks, crossing 1", 1),
+        click("Hint"),
+        click("Ask"),
+        click("Test-drive my guess", 2),
+        drive(second_speed, 2),
+        "player.goTo('Moor Road').then(() => camera.roll(0.2))",
+        f"player.goTo('{'Dairy Lane' if slots == 3 else 'Night Run'}').then(() => camera.roll(0.2))",
+        click("Replay crossing 2", 6),
+        click("Lift the cloth"),
+        click("Keep thinking"),
+        click("By ear"),
+        click("Keep listening"),
+        click("By ear"),
     ]
 
 
@@ -85,3 +125,16 @@ with open_browser() as browser:
         # A camera that missed everything would get this far too.
         assert sounds(told) != sounds(other_told) and frames(told) != frames(other_told)
         print(f"{code} and {other_code} look and sound the same, until a crossing tells them apart.")
+
+    for code, other_code, *speeds in PAIRS_BY_EAR:
+        steps = game_by_ear(3 if code.startswith("dairy") else 6, *speeds)
+        (*one, told), (*other, other_told) = (
+            film(browser, it, [*steps, click("Turn it off")]) for it in (code, other_code)
+        )
+        for step, shots, other_shots in zip(steps, map(frames, one), map(frames, other)):
+            assert shots == other_shots, (
+                f"{step} tells {code} from {other_code}: {first_difference(shots, other_shots)}"
+            )
+
+        assert sounds(sum(one, [])) != sounds(sum(other, [])) and frames(told) != frames(other_told)
+        print(f"By ear, {code} and {other_code} look the same, until the switch goes off.")

@@ -11,6 +11,9 @@ pub type Errand = first_hearing | replay | test_drive
 
 pub data Run { errand: Errand, crossing: Crossing, bottles: List<Level>, strikes: List<Strike> }
 
+// By ear, a run with the covered crate is only heard.
+pub fn may_draw(run: Run) -> Bool { run.errand == :test_drive or not session.is_counting }
+
 pub fn plan_run(errand: Errand, crossing: Crossing, bottles: [Level]) -> Run {
   Run {
     errand,
@@ -85,6 +88,15 @@ task stop_for_new_crate {
 
   stop()
   @latest = none
+}
+
+// Once the traces may be drawn, the last crossing's takes the place of a finished test drive's.
+task uncover_traces {
+  run while not session.is_counting
+
+  if @present is none and @latest?.errand == :test_drive and not session.game.heard.is_empty() {
+    @latest = none
+  }
 }
 
 pub fn stop() {

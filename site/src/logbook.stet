@@ -62,6 +62,7 @@ fn title_of(run: Run) -> Text {
 
 view RunTrace(run: Run) {
   live title = title_of(run)
+  live strikes = if driving.may_draw(run) { run.strikes } else { none }
 
   <article class="run" class.test={run.errand == :test_drive} aria-label={@title}>
     <header>
@@ -71,7 +72,7 @@ view RunTrace(run: Run) {
     <Trace
       road={session.road}
       crossing={run.crossing}
-      strikes={run.strikes}
+      strikes={@strikes}
       until={if driving.present is none { none } else { driving.time }}
     />
   </article>

@@ -1,5 +1,5 @@
 import test_tabs { css, open_tab, wait }
-import ./helpers { drive, go_to, lanes, open_with, rows, set_off, tally }
+import ./helpers { drive, fill_in, go_to, lanes, open_by_ear, open_with, rows, set_off, tally }
 
 with test_tabs
 
@@ -77,4 +77,37 @@ test "two tabs that drive at once share one logbook" {
   drive(second, 150, "Close")
   expect tally(first) == "2 crossings, par 3 · only one arrangement fits"
   expect tally(second) == tally(first)
+}
+
+test "by ear, a crossing has only its lanes and pen, but a test drive is drawn in full" {
+  tab = open_by_ear("dairy-1")
+  set_off(tab, 90, "Close")
+  wait(1400ms)
+  expect lanes(tab, "Crossing 1") == ["Level 1", "Level 2", "Clinks"]
+  expect tab.count(css(".pen")) == 3 and tab.count(css(".note")) == 0
+  expect tab.count(css(".lanes path[d='M 0 0 H 200']")) == 3
+  fill_in(tab, [1, 1, 3])
+  tab.click("Test-drive my guess")
+  wait(1400ms)
+  expect tab.texts(css(".note text")) == ["1", "1"]
+  wait(3s)
+  expect lanes(tab, "Test drive of 1 1 3") == ["Level 1 2 bottles", "Level 2 none", "Clinks 1 pair"]
+  if each(true, false) {
+    tab.click("Lift the cloth")
+  } else {
+    tab.click("By ear")
+    tab.click("Turn it off")
+  }
+
+  expect lanes(tab, "Crossing 1") == ["Level 1 none", "Level 2 2 bottles", "Clinks 1 pair"]
+}
+
+test "a run by ear isn't drawn as it's cut short by a road whose game is ordinary" {
+  tab = open_tab("/")
+  go_to(tab, "Night Run")
+  tab.click("By ear")
+  set_off(tab, 300, "Wide")
+  wait(1s)
+  always(() => tab.count(css(".note, .lanes .count")) == 0, () => go_to(tab, "Dairy Lane"))
+  expect not tab.is_checked("By ear")
 }

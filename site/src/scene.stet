@@ -20,6 +20,8 @@ live judder = if driving.present is none {
 
 live is_test_drive = driving.present?.errand == :test_drive
 
+live drawn_run = if driving.present is some(run) and driving.may_draw(run) { run } else { none }
+
 // The bottles on the truck, unless they're under the cloth.
 live in_view: List<Level>? = if session.game.is_lifted or @is_test_drive {
   driving.present?.bottles else session.crate
@@ -48,7 +50,7 @@ pub view Scene() {
         <Cargo
           road={session.road}
           bottles={@in_view}
-          run={driving.present}
+          run={@drawn_run}
           time={driving.time}
           judder={@judder}
         />

@@ -1,5 +1,5 @@
 import test_tabs
-import ./helpers { drive, fill_in, go_to, lanes, open_with, set_off }
+import ./helpers { drive, fill_in, go_to, lanes, open_by_ear, open_with, set_off }
 
 type FakeSpeaker {}
 
@@ -28,6 +28,18 @@ test "a crossing plays its bottles from the lowest, whatever their order"
   drive(tab, 150, "Close")
   expect sounds() == ["233!!"]
   expect Speaker.play.calls[0].args.delay == 0.5
+}
+
+test "by ear, a crossing sounds as it does in an ordinary game"
+    with test_tabs, Speaker = FakeSpeaker {} {
+  (code, sound) = each(("dairy-0", "12"), ("dairy-1", "22!"))
+  tab = open_by_ear(code)
+  set_off(tab, 90, "Close")
+  tab.click("By ear")
+  tab.click("Turn it off")
+  tab.click("Replay crossing 1")
+  expect sounds() == [sound, sound]
+  expect Speaker.play.calls[0].args.strikes == Speaker.play.calls[1].args.strikes
 }
 
 test "a muted page stays silent after a reload, until it's unmuted"

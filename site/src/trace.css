@@ -17,6 +17,8 @@ li {
   margin: 0;
 }
 
+li:not(:has(.count)) .strip { grid-column: span 2 }
+
 .name {
   border-radius: 1rem;
   background: var(--level, var(--rule));

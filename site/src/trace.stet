@@ -5,8 +5,9 @@ import ./shaking { Crossing }
 
 const lane_width = 200.0
 
-// `until` is how far the pen has got, in seconds, or none if it has finished.
-pub view Trace(road: Road, crossing: Crossing, strikes: List<Strike>, until: F64?) {
+// `until` is how far the pen has got, in seconds, or none if it has finished. With no `strikes`,
+// there are just the lanes and the pen.
+pub view Trace(road: Road, crossing: Crossing, strikes: List<Strike>?, until: F64?) {
   live length = grid_seconds(road)
 
   <ul class="lanes">
@@ -38,14 +39,15 @@ view Lane(
   name: Str,
   noun: Str,
   voice: Voice,
-  strikes: List<Strike>,
+  strikes: List<Strike>?,
   length: F64,
   until: F64?,
   ...li,
 ) {
-  live line = pen_line(strikes.filter(strike => is_in_lane(strike.voice, voice)), length)
+  live drawn = strikes else []
+  live line = pen_line(@drawn.filter(strike => is_in_lane(strike.voice, voice)), length)
   live now = (until else length).clamp(0.0, length)
-  live count = strikes.count(strike => strike.voice == voice and strike.at <= @now)
+  live count = @drawn.count(strike => strike.voice == voice and strike.at <= @now)
 
   <li ...>
     <span class="name">{name}</span>
@@ -62,15 +64,17 @@ view Lane(
         <span class="pen" style.left="{100.0 * @now / length}%"></span>
       }
     </span>
-    <span class="count" class.zero={@count == 0}>
-      if @count > 0 {
-        {@count.with_noun(noun, "{noun}s")}
-      } else if @now < length {
-        "…"
-      } else {
-        "none"
-      }
-    </span>
+    if strikes is not none {
+      <span class="count" class.zero={@count == 0}>
+        if @count > 0 {
+          {@count.with_noun(noun, "{noun}s")}
+        } else if @now < length {
+          "…"
+        } else {
+          "none"
+        }
+      </span>
+    }
   </li>
 }
 

@@ -27,7 +27,7 @@ window.camera = (() => {
   };
 
   function shoot() {
-    const fields = [...document.querySelectorAll("input")].map((it) => [it.value, it.checked]);
+    const fields = [...document.querySelectorAll("input, select")].map((it) => [it.value, it.checked]);
     film.push(`${document.documentElement.outerHTML}\n${fields}`);
   }
 

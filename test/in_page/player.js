@@ -5,7 +5,7 @@ window.player = (() => {
   const pause = (ms) => new Promise((resolve) => realTimeout(resolve, ms));
 
   const find = (label) =>
-    [...document.querySelectorAll("button, input")].find(
+    [...document.querySelectorAll("button, input, select")].find(
       (control) => (control.ariaLabel ?? control.textContent).trim() === label,
     );
 
@@ -30,6 +30,12 @@ window.player = (() => {
     await click(spacing);
   }
 
+  async function write(label, number) {
+    find(label).value = number;
+    find(label).dispatchEvent(new Event("change", { bubbles: true }));
+    await pause(0);
+  }
+
   async function goTo(road) {
     [...document.querySelectorAll("[role=tab]")].find((it) => it.textContent.includes(road)).click();
     await pause(0);
@@ -38,5 +44,5 @@ window.player = (() => {
   // The page takes a link's code out of the address once it has opened that crate.
   const arrive = () => until(() => location.search === "" && find("Speed"));
 
-  return { pause, find, until, click, choose, goTo, arrive };
+  return { pause, find, until, click, choose, write, goTo, arrive };
 })();

@@ -55,6 +55,9 @@ pub fn Count.rules_out(self, row: [Level]) -> Bool {
   @number is some(number) and number != @subject.number_in(row)
 }
 
+// A blank isn't right.
+pub fn Count.is_right_for(self, crate: [Level]) -> Bool { @number == @subject.number_in(crate) }
+
 pub fn agrees_with(row: [Level], counts: [Count]) -> Bool {
   not counts.any(count => count.rules_out(row))
 }

@@ -27,7 +27,7 @@
 .count.some { background: var(--level); color: var(--ink); font-weight: 700 }
 .still { color: var(--muted-foreground) }
 
-.fit {
+.fit, .marked {
   display: flex;
   align-items: center;
   justify-content: center;
@@ -36,7 +36,8 @@
   font-weight: 600;
 }
 
-.fit.misfit { color: var(--primary-text) }
+.marked { gap: 0; font-size: 0.75rem }
+.fit.misfit, .marked.wrong { color: var(--primary-text) }
 .fit.undecided { color: var(--muted-foreground); font-weight: 400 }
 .legend { margin: 0; color: var(--muted-foreground); font-size: 0.8125rem }
 

@@ -3,6 +3,7 @@ import fields
 import icons { Icon }
 import extra/data_table
 import ./count_field { CountField }
+import ./counts { Count, Subject }
 import ./crate { listen }
 import ./driving
 import ./fit { fit_of }
@@ -44,6 +45,8 @@ pub view Ledger() {
   </data_table.Table>
   if session.is_counting {
     <p class="legend">"Write how many bottles you hear at each level, and how many clinks."</p>
+  } else if session.game.is_by_ear {
+    <p class="legend">"What you wrote is under each true count."</p>
   }
 }
 
@@ -87,6 +90,7 @@ view Rattles(number: Int, crossing: Crossing, level: Level, is_told: Bool) {
     <span class="count level-{level}" class.some={is_told and count > 0}>
       if is_told { "×{count}" } else { "…" }
     </span>
+    <Marked subject={:bottles(level)}/>
   }
 }
 
@@ -97,7 +101,27 @@ view Clinks(number: Int, crossing: Crossing, is_told: Bool) {
     <b>
       if is_told { "{listen(session.crate, crossing).clinks}" } else { "…" }
     </b>
+    <Marked subject={:clinks(crossing)}/>
   }
+}
+
+// Once the cloth is off, what the player wrote goes under the true count.
+view Marked(subject: Subject) {
+  if not session.game.is_by_ear { return }
+
+  count = Count { subject, number: session.game.written.get(subject) }
+  is_right = count.is_right_for(session.crate)
+  wrote = count.number.map(number => "{number}")
+
+  <span
+    class="marked"
+    class.wrong={not is_right}
+    role="img"
+    aria-label="You wrote {wrote else "nothing"}: {if is_right { "right" } else { "wrong" }}"
+  >
+    <Icon name={if is_right { icons.check } else { icons.x }}/>
+    {wrote else "?"}
+  </span>
 }
 
 view GuessFit(crossing: Crossing) {

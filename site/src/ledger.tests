@@ -1,4 +1,5 @@
 import test_tabs { BrowserTab, css }
+import ./counts { true_counts }
 import ./game { Game }
 import ./helpers { open_game, rows }
 import ./packing { pack }
@@ -8,8 +9,11 @@ with test_tabs
 
 test "the ledger has a row for every crossing that there is, and fits any window" {
   set_time_limit(120s)
-  var played = Game(:night, 7)
+  var played = Game(:night, 7, is_by_ear: each(false, true))
   for crossing in Road.night.crossings() { played.cross(crossing) }
+  for count in true_counts(:night, pack(:night, 7), played.heard) {
+    played.write(count.subject, count.number)
+  }
 
   // These are the crate's bottles in another order, which gets the longest marks.
   for id, level in pack(:night, 7).sorted() { played.fill(id, level) }

@@ -44,6 +44,18 @@ figcaption {
 .giveaway { display: grid; justify-items: start; gap: 0.5rem; font-size: 0.9375rem }
 .giveaway p { margin: 0 }
 
+.ear-report {
+  display: flex;
+  flex-wrap: wrap;
+  align-items: center;
+  justify-content: space-between;
+  gap: 0.5rem 1rem;
+  padding-block: 0.5rem;
+  border-block: 1px solid var(--rule);
+}
+
+.ear-report p { margin: 0; font-weight: 600 }
+
 @keyframes pop {
   from { scale: 0; rotate: -90deg }
   70% { scale: 1.25 }

@@ -26,6 +26,7 @@ pub view VerdictPanel(verdict: Verdict, guess: List<Level>) {
       </div>
       if verdict.is_right { <Stars verdict={verdict}/> } else { <Giveaway guess={guess}/> }
     </div>
+    if session.game.is_by_ear { <EarReport/> }
     <WhatNext is_right={verdict.is_right}/>
   </section>
 }
@@ -65,6 +66,15 @@ view Star(is_won: Bool, name: Str, meaning: Str) {
     </span>
     <div><b>{name}</b><small>{meaning}</small></div>
   </li>
+}
+
+view EarReport() {
+  counts = session.game.written_counts()
+  right = counts.count(count => count.is_right_for(session.crate))
+
+  <div class="ear-report">
+    <p id="counts-right">"{right} of {counts.size.with_noun("count", "counts")} right"</p>
+  </div>
 }
 
 // A fair crate always has a crossing that would have ruled the guess out.

@@ -1,5 +1,5 @@
 import test_tabs { BrowserTab, css, open_tab, wait }
-import ./helpers { drive, fill_in, go_to, lanes, open_with, set_off, tally }
+import ./helpers { drive, fill_in, go_to, lanes, open_by_ear, open_with, set_off, tally, write_row }
 
 with test_tabs
 
@@ -137,4 +137,25 @@ test "going on to a road whose crate is already open brings a new one" {
   tab.click("Lift the cloth")
   tab.click("On to Orchard Track")
   expect tab.is_disabled("Lift the cloth") and tab.count(css(".picker")) == 4
+}
+
+// What the player wrote, in a ledger of one row, as a screen reader hears it.
+fn marked(tab: BrowserTab) -> List<Text> {
+  cells =
+    List.filled_by(tab.count(css(".ledger th")), it => ".ledger td:nth-child({it + 1}) .marked")
+  cells.filter(it => tab.count(css(it)) > 0).map(it => tab.name_of(css(it)))
+}
+
+test "by ear, lifting the cloth shows the true counts, and marks the player's" {
+  tab = open_by_ear("dairy-0")
+  drive(tab, 90, "Close")
+  write_row(tab, 1, "1 ? 1")
+  fill_in(tab, [2, 3, 1])
+  tab.click("Lift the cloth")
+  tab.click("Lift it")
+  expect tab.texts(css(".ledger .count, .ledger b, .fit")) == ["×1", "×1", "0", "fits"]
+  expect marked(tab) == ["You wrote 1: right", "You wrote nothing: wrong", "You wrote 1: wrong"]
+  expect tab.texts(css(".marked.wrong")) == ["?", "1"]
+  expect tally(tab) == "1 crossing, par 3 · only one arrangement fits"
+  expect tab.is_visible("1 of 3 counts right") and stars_won(tab).size == 3
 }

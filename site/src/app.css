@@ -19,6 +19,17 @@ h1 { margin: 0; font-size: clamp(1.2rem, 4.6vw, 1.625rem) }
   padding-block: 0.125rem 0.25rem;
 }
 
+.awards { display: flex; align-items: center; gap: 2px; height: 0.875rem }
+
+.good-ear {
+  display: flex;
+  padding: 2px;
+  border-radius: 50%;
+  background: var(--good);
+  color: var(--sheet);
+}
+
+.good-ear :global(svg) { width: 0.6875rem; height: 0.6875rem; stroke-width: 2.75 }
 .best { color: var(--rule); font-size: 0.75rem; line-height: 1 }
 .best .won { color: var(--gold) }
 

@@ -1,3 +1,4 @@
+import icons { Icon }
 import site
 import widgets/dialog
 import widgets/tabs
@@ -66,7 +67,12 @@ view RoadLabel(road: Road) {
   (first, rest) = road.title.cut(' ')
 
   <span class="road-name">{first}<span class="wide-only">" {rest else ""}"</span></span>
-  <span class="best" role="img" aria-label="{session.stars_on(road)} of 3 stars">
-    for star in 0..3 { <span class.won={star < session.stars_on(road)}>"★"</span> }
+  <span class="awards">
+    <span class="best" role="img" aria-label="{session.stars_on(road)} of 3 stars">
+      for star in 0..3 { <span class.won={star < session.stars_on(road)}>"★"</span> }
+    </span>
+    if session.has_good_ear_on(road) {
+      <span class="good-ear" role="img" aria-label="Good Ear"><Icon name={icons.ear}/></span>
+    }
   </span>
 }

@@ -1,5 +1,8 @@
+import json
 import test_tabs { css, open_blank_tab, open_tab }
+import ./game { Game }
 import ./helpers { fill_in, go_to, open_with, rows, set_off }
+import ./progress { Progress }
 import ./road { Road }
 
 with test_tabs
@@ -31,6 +34,14 @@ test "every road keeps its own game while the others are played" {
     go_to(tab, road.title)
     expect rows(tab) == ledgers[Int(road)] and tab.is_checked("Bottle 1, level {road.levels}")
   }
+}
+
+test "every road's tab has room for Good Ear on a small phone" {
+  tab = open_tab("/")
+  progress = Progress { game: Game(:dairy, 0), good_ears: Road.all }
+  tab.store(:local, "progress", json.encode(progress))
+  tab.resize(320, 740)
+  expect tab.count(css(".good-ear")) == 5 and not tab.overflows_horizontally(css("html, .roads"))
 }
 
 test "a speed that's too high for the next road comes down to its limit" {

@@ -218,8 +218,8 @@ pub fn Game.lift_cloth(edit self) {
   if @bottles.all(bottle => bottle.level is not none) { @is_lifted = true }
 }
 
-// A game earns a star for each of these that's true.
-pub data Verdict { is_right: Bool, is_certain: Bool, is_thrifty: Bool }
+// A game earns a star for each of the first three that's true. Good Ear is a badge, and not a star.
+pub data Verdict { is_right: Bool, is_certain: Bool, is_thrifty: Bool, has_good_ear: Bool }
 
 pub fn Verdict.stars(self) -> Int {
   claim result == one_if(@is_right) + one_if(@is_certain) + one_if(@is_thrifty)
@@ -255,21 +255,29 @@ pub fn Game.verdict(self, crate: [Level]) -> Verdict? {
     verdict.is_thrifty == (verdict.is_certain and @heard.size <= @road.par and not @was_helped)
   }
 
+  claim if result is some(verdict) {
+    verdict.has_good_ear
+      == (verdict.is_certain and @is_by_ear and has_every_count_right(self, crate))
+  }
+
   if not @is_lifted { return none }
   guess = try @guess()
   is_right = is_same_or_mirrored(guess, crate)
   is_certain = is_right and deduction.is_certain(@road, crate, @heard)
   is_thrifty = is_certain and @heard.size <= @road.par and not @was_helped
-  Verdict { is_right, is_certain, is_thrifty }
+  has_good_ear = is_certain and @is_by_ear and @written_counts().all(it => it.is_right_for(crate))
+  Verdict { is_right, is_certain, is_thrifty, has_good_ear }
 }
 
-// A lucky guess can't win more than one star: while some other arrangement fits every trace, a
-// guess is at best right.
+// A lucky guess can't win more than one star, or Good Ear: while some other arrangement fits every
+// trace, a guess is at best right.
 pub proof fn luck_wins_one_star(game: Game, crate: [Level], other: [Level]) {
   require game.road.allows(other) and other != crate and other != crate.reversed()
   require sound_alike(other, crate, game.heard)
 
-  claim if game.verdict(crate) is some(verdict) { verdict.stars() <= 1 }
+  claim if game.verdict(crate) is some(verdict) {
+    verdict.stars() <= 1 and not verdict.has_good_ear
+  }
 }
 
 // Nobody loses by bad luck: a guess that fits every crossing on offer is always accepted.

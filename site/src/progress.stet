@@ -1,11 +1,12 @@
-// All that's remembered between visits: a game for each road that's been opened, and the stars won.
+// All that's remembered between visits: a game for each road that's been opened, and what's been won.
 import json { Json }
 import ./game { Game }
 import ./packing { Seed, pack }
 import ./road { Road }
 
-// `best` has the most stars won on each road, by the road's name.
-pub data Progress { game: Game, waiting: List<Game> = [], best: Map<Text, Int> = Map() }
+// `best` has the most stars won on each road, by the road's name, and `good_ears` has the roads
+// where that badge has been won.
+pub data Progress { game: Game, waiting: List<Game> = [], best: Map<Text, Int> = Map(), good_ears: List<Road> = [] }
 
 pub Progress is Json
 
@@ -20,7 +21,7 @@ pub fn Progress.go_to(edit self, road: Road, seed: Seed, is_by_ear: Bool) {
   claim @game.road == road
   claim @game == old @game or @waiting.has(old @game)
   claim @game == (game_on(old self, road) else Game(road, seed, is_by_ear))
-  claim identical(@best, old @best)
+  claim identical(@best, old @best) and @good_ears == old @good_ears
   claim old @game.road == road or @waiting.all(game => game.road != road)
 
   // Changing roads never loses or alters the game on another.
@@ -49,6 +50,11 @@ pub fn Progress.lift_cloth(edit self) {
     }
   }
 
+  // Good Ear is added just where it's earned, and is never taken away.
+  claim every road: Road {
+    @good_ears.has(road) == (old @good_ears.has(road) or (road == @game.road and @game.verdict(pack(road, @game.seed))?.has_good_ear == true))
+  }
+
   claim @game.is_lifted == (old @game.guess() is not none)
   claim @game.road == old @game.road and @game.seed == old @game.seed
   claim @game.bottles == old @game.bottles and @game.heard == old @game.heard
@@ -59,6 +65,7 @@ pub fn Progress.lift_cloth(edit self) {
   @game.lift_cloth()
   verdict = @game.verdict(pack(@game.road, @game.seed)) else return
   @best[@game.road.name] = max(@stars_on(@game.road), verdict.stars())
+  if verdict.has_good_ear and not @good_ears.has(@game.road) { @good_ears.push(@game.road) }
 }
 
 // Throws the present game away, for a new crate on the same road.

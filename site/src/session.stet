@@ -43,6 +43,8 @@ pub fn choose(crossing: Crossing) { @settings = crossing }
 
 pub fn stars_on(road: Road) -> Int { @saved.value.stars_on(road) }
 
+pub fn has_good_ear_on(road: Road) -> Bool { @saved.value.good_ears.has(road) }
+
 pub fn go_to(road: Road) { go_to_or_start(road, new_seed(), @game.is_by_ear) }
 
 // The seed and the setting are used only if the road has no game yet.

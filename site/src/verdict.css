@@ -56,6 +56,16 @@ figcaption {
 
 .ear-report p { margin: 0; font-weight: 600 }
 
+.good-ear {
+  display: flex;
+  align-items: center;
+  gap: 0.25rem;
+  padding: 0.125rem 0.75rem 0.125rem 0.5rem;
+  border-radius: 1rem;
+  background: var(--good);
+  color: var(--sheet);
+}
+
 @keyframes pop {
   from { scale: 0; rotate: -90deg }
   70% { scale: 1.25 }

@@ -26,7 +26,7 @@ pub view VerdictPanel(verdict: Verdict, guess: List<Level>) {
       </div>
       if verdict.is_right { <Stars verdict={verdict}/> } else { <Giveaway guess={guess}/> }
     </div>
-    if session.game.is_by_ear { <EarReport/> }
+    if session.game.is_by_ear { <EarReport has_good_ear={verdict.has_good_ear}/> }
     <WhatNext is_right={verdict.is_right}/>
   </section>
 }
@@ -68,12 +68,13 @@ view Star(is_won: Bool, name: Str, meaning: Str) {
   </li>
 }
 
-view EarReport() {
+view EarReport(has_good_ear: Bool) {
   counts = session.game.written_counts()
   right = counts.count(count => count.is_right_for(session.crate))
 
   <div class="ear-report">
     <p id="counts-right">"{right} of {counts.size.with_noun("count", "counts")} right"</p>
+    if has_good_ear { <p class="good-ear"><Icon name={icons.ear}/>"Good Ear"</p> }
   </div>
 }
 

@@ -159,3 +159,55 @@ test "by ear, lifting the cloth shows the true counts, and marks the player's" {
   expect tally(tab) == "1 crossing, par 3 · only one arrangement fits"
   expect tab.is_visible("1 of 3 counts right") and stars_won(tab).size == 3
 }
+
+fn ear_report(tab: BrowserTab) -> List<Text> { tab.texts(css(".ear-report p")) }
+
+test "every count right wins Good Ear, which a later miss and a reload don't take away" {
+  tab = open_by_ear("dairy-0")
+  drive(tab, 90, "Close")
+
+  // A slip that's corrected costs nothing.
+  write_row(tab, 1, "2 2 0")
+  tab.click("Hint")
+  write_row(tab, 1, "1 1 0")
+  fill_in(tab, [1, 3, 2])
+  tab.click("Lift the cloth")
+  expect stars_won(tab).size == 3 and ear_report(tab) == ["3 of 3 counts right", "Good Ear"]
+  tab.click("Another crate")
+  fill_in(tab, [1, 1, 1])
+  tab.click("Lift the cloth")
+  tab.reload()
+  expect tab.is_visible("Not this time") and ear_report(tab) == ["0 of 0 counts right"]
+  expect tab.is_visible("Dairy Lane 3 of 3 stars Good Ear") and tab.count(css(".good-ear")) == 1
+}
+
+test "there's no Good Ear with a wrong or blank count, or if By ear went off" {
+  (numbers, report) =
+    each(("1 1 1", "2 of 3 counts right"), ("1 1 ?", "2 of 3 counts right"), ("1 1 0", ""))
+  tab = open_by_ear("dairy-0")
+  drive(tab, 90, "Close")
+  write_row(tab, 1, numbers)
+  if report == "" {
+    tab.click("By ear")
+    tab.click("Turn it off")
+  }
+
+  fill_in(tab, [2, 3, 1])
+  tab.click("Lift the cloth")
+  if numbers == "1 1 1" { tab.click("Lift it") }
+  expect stars_won(tab).size == 3 and ear_report(tab).join("") == report
+  expect tab.count(css(".good-ear")) == 0
+}
+
+test "a lucky guess wins no Good Ear, even with every count right" {
+  tab = open_by_ear("night-3")
+  tab.resize(320, 740)
+  set_off(tab, 240, "Wide")
+  write_row(tab, 1, "0 1 2 2")
+  set_off(tab, 420, "Wide")
+  write_row(tab, 2, "1 2 1 2 5")
+  fill_in(tab, [5, 4, 3, 2, 3, 5])
+  tab.click("Lift the cloth")
+  expect stars_won(tab) == ["Right"] and ear_report(tab) == ["7 of 7 counts right"]
+  expect tab.count(css(".good-ear")) == 0
+}

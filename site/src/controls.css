@@ -42,3 +42,14 @@ header.panel-head { align-items: center; margin-block: -0.25rem }
 .actions { display: flex; flex-wrap: wrap; gap: 0.5rem }
 .actions button { flex: 1 1 auto; min-height: 2.625rem }
 .actions .drive { flex: 4 1 12rem; font-size: 1rem }
+
+#muted {
+  display: flex;
+  flex: 1 0 100%;
+  align-items: center;
+  gap: 0.375rem;
+  margin: 0;
+  color: var(--primary-text);
+  font-size: 0.875rem;
+  font-weight: 600;
+}

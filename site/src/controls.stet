@@ -10,6 +10,7 @@ import ./known
 import ./road { lowest_speed, speed_step }
 import ./session
 import ./shaking { Crossing, Spacing }
+import ./speaker
 import ./words
 
 // Says what the chosen crossing would shake, and warns if it would be wasted.
@@ -79,6 +80,9 @@ pub view Controls() {
       <SpacingButtons/>
     </div>
     <div class="actions">
+      if session.game.is_by_ear and speaker.is_muted {
+        <p id="muted" role="status"><Icon name={icons.volume_x}/>"The sound is muted. Unmute to listen."</p>
+      }
       <button class="primary drive"><Icon name={icons.truck}/>"Drive over the grid"</button>
       <button
         type="button"

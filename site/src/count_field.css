@@ -5,7 +5,7 @@ select.count-field {
   display: block;
   width: 100%;
   min-width: 1.625rem;
-  max-width: 3rem;
+  max-width: 2.5rem;
   height: 1.875rem;
   min-height: 0;
   margin: 0.0625rem auto;

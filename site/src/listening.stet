@@ -1,7 +1,9 @@
-// The switch that leaves the counting to the player.
+// The switch that leaves the counting to the player, and the keys that teach the sounds.
 import icons { Icon }
 import widgets/dialog
+import ./score { Strike, Voice }
 import ./session
+import ./speaker
 
 // Once there's a crossing, turning it off shows what was heard, so there's no way back.
 action set_by_ear(is_on: Bool) {
@@ -40,8 +42,25 @@ pub view Listening() {
         disabled={session.game.is_switch_locked()}
         on.change={set_by_ear(checked)}
       />
-      <b><Icon name={icons.ear}/>"By ear"</b>
-      <small id="by-ear-note">{switch_note()}</small>
+      <span>
+        <b>"By ear"<Icon name={icons.ear}/></b>
+        <small id="by-ear-note">{switch_note()}</small>
+      </span>
     </label>
+    <Keys/>
   </section>
+}
+
+fn sound(voice: Voice) { speaker.play([Strike { at: 0.0, voice, force: 1.0 }]) }
+
+view Keys() {
+  <div class="keys" role="group" aria-label="Learn the sounds">
+    <span class="caption" aria-hidden="true">"Hear"</span>
+    for level in session.road.all_levels() {
+      <button class="level-{level}" aria-label="Hear level {level}" on.click={sound(:start(level))}>
+        {level}
+      </button>
+    }
+    <button class="clink" aria-label="Hear the clink" on.click={sound(:clink)}>"Clink"</button>
+  </div>
 }

@@ -1,5 +1,5 @@
 import test_tabs
-import ./helpers { drive, fill_in, go_to, lanes, open_by_ear, open_with, set_off }
+import ./helpers { drive, fill_in, go_to, lanes, open_by_ear, open_with, set_off, write_row }
 
 type FakeSpeaker {}
 
@@ -90,6 +90,8 @@ test "a muted page is silent, whatever was sounding and wherever it was muted"
   place = each("here", "in another tab", "in a tab that hides this one")
   noisy_controls = [
     "Bottle 1, level 1",
+    "Hear level 2",
+    "Hear the clink",
     "Drive over the grid",
     "Replay crossing 1",
     "Test-drive my guess",
@@ -125,4 +127,37 @@ test "the crate's tune isn't played if its cloth stays on"
   tab.store(:local, "progress", unfilled, is_heard: false)
   tab.click("Lift the cloth")
   expect tab.is_disabled("Lift the cloth") and sounds() == ["3", "3", "3"]
+}
+
+test "a road has a key for each of its levels and the clink, and they change nothing"
+    with test_tabs, Speaker = FakeSpeaker {} {
+  (code, levels, is_by_ear) = each(("dairy-0", 3, true), ("night-3", 5, false))
+  tab = open_by_ear(code)
+  if not is_by_ear { tab.click("By ear") }
+  drive(tab, 90, "Close")
+  if is_by_ear { write_row(tab, 1, "1 ? 0") }
+  fill_in(tab, [3])
+  (saved, screen) = (tab.stored(:local, "progress"), tab.screen())
+  expect tab.count(test_tabs.css(".keys button")) == levels + 1
+  for level in 1..=levels {
+    tab.click("Hear level {level}")
+    expect sounds().last() == "{level}"
+  }
+
+  tab.click("Hear the clink")
+  expect sounds().last() == "!" and sounds().size == levels + 3
+  expect tab.stored(:local, "progress") == saved and tab.screen() == screen
+}
+
+test "a muted game by ear is silent, and says so" with test_tabs, Speaker = FakeSpeaker {} {
+  tab = open_by_ear("dairy-0")
+  notice = "The sound is muted. Unmute to listen."
+  expect not tab.is_visible(notice)
+  tab.click("Mute")
+  expect tab.texts(test_tabs.css(".actions p")) == [notice]
+  tab.click("By ear")
+  expect not tab.is_visible(notice)
+  tab.click("By ear")
+  for control in ["Hear level 1", "Hear the clink", "Drive over the grid"] { tab.click(control) }
+  expect sounds().is_empty()
 }

@@ -15,6 +15,8 @@
 .ledger :global(:is(tr, td)) { background: none; box-shadow: none }
 .replay { height: 1.625rem; min-height: 0; padding-inline: 0.25rem 0.5rem; font-weight: 700 }
 
+.ledger :global(td):has(.marked) { padding-top: 0.1875rem }
+
 .count, .still {
   display: block;
   min-width: 1.75rem;
@@ -37,20 +39,23 @@
 }
 
 .marked { gap: 0; font-size: 0.75rem }
+b { line-height: 1.3rem }
 .fit.misfit, .marked.wrong { color: var(--primary-text) }
 .fit.undecided { color: var(--muted-foreground); font-weight: 400 }
 .legend { margin: 0; color: var(--muted-foreground); font-size: 0.8125rem }
 
-/* A narrow panel has no room for the speed and the spacing. The trace has them. */
-@container logbook (max-width: 28rem) {
+/* A phone has no room for the speed and the spacing. The trace has them. */
+@media (max-width: 34rem) {
   .ledger :global(:is(th, td):nth-child(2)) { display: none }
 }
 
-@container logbook (max-width: 21rem) {
+/* The panel is narrow on a phone, and on a small laptop, where the page has two columns. */
+@container logbook (max-width: 27rem) {
   .ledger { margin-inline: -0.5rem; padding-inline: 0; font-size: 0.75rem }
   .ledger :global(th), .ledger :global(td) { padding-inline: 1px }
   .ledger :global(th) { font-size: 0.6875rem; line-height: 1.1; white-space: normal }
   .ledger :global(:is(th, td):first-child) { width: auto }
+  .ledger :global(td:nth-child(2)) { line-height: 1.1; white-space: normal }
   .count, .still { min-width: 1.625rem }
   .replay { gap: 0.125rem; padding-inline: 0.125rem }
 }

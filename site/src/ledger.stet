@@ -119,8 +119,8 @@ view Marked(subject: Subject) {
     role="img"
     aria-label="You wrote {wrote else "nothing"}: {if is_right { "right" } else { "wrong" }}"
   >
-    <Icon name={if is_right { icons.check } else { icons.x }}/>
     {wrote else "?"}
+    <Icon name={if is_right { icons.check } else { icons.x }}/>
   </span>
 }
 

@@ -30,8 +30,33 @@ pub view Help(on.close) {
       <b>"You get one guess, "</b>
       "and a mirror image counts. Drag a bottle by its grip to move it. Every crate can be worked out. Replays and test drives are free, and there's a star for being certain within par."
     </p>
+    <p>
+      <b>"To learn the sounds, "</b>
+      "press the keys under the controls. There's one for each level and one for the clink. They're free, and change nothing."
+    </p>
+    <ByEar/>
     <button class="primary" on.click={on.close()}>"Got it"</button>
   </dialog.Dialog>
+}
+
+view ByEar() {
+  <h3>"Playing by ear"</h3>
+  <p>
+    <b>"Turn on By ear before your first crossing, "</b>
+    "and only the sound tells you anything, so don't mute it. Test drives are still drawn. After a crossing the switch can only go off, and that's for good. A new game keeps the setting, and so does a link."
+  </p>
+  <p>
+    <b>"Write the counts in the ledger: "</b>
+    "the bottles at each level, which every row shares, and each crossing's clinks. Pick a number or type it. Pick \"?\" or press Delete to clear it. Changes are free until the cloth comes off."
+  </p>
+  <p>
+    <b>"The page goes by what you write, right or wrong, "</b>
+    "when it counts arrangements, checks your guess or gives a hint. A blank rules nothing out. If no arrangement fits, listen again. A hint is free if it only asks for a blank, or says that no crossing can help."
+  </p>
+  <p>
+    <b>"Lifting the cloth marks your counts. "</b>
+    "The stars go by what the crate really did. Be Certain, by ear to the end and with every count right, and that road keeps the Good Ear badge."
+  </p>
 }
 
 view Example(bottles: List<Level>, caption: Str) {

@@ -81,7 +81,9 @@ pub view Controls() {
     </div>
     <div class="actions">
       if session.game.is_by_ear and speaker.is_muted {
-        <p id="muted" role="status"><Icon name={icons.volume_x}/>"The sound is muted. Unmute to listen."</p>
+        <p id="muted" role="status">
+          <Icon name={icons.volume_x}/>"The sound is muted. Unmute to listen."
+        </p>
       }
       <button class="primary drive"><Icon name={icons.truck}/>"Drive over the grid"</button>
       <button

@@ -1,7 +1,7 @@
 // What a listener counts. The page's advice is worked out from these counts and not from the crate,
 // so it can't tell more than they do.
 import json { Json }
-import ./crate { listen }
+import ./crate { listen, same_rattles }
 import ./packing { sound_alike }
 import ./road { Road }
 import ./shaking { Crossing, Level }
@@ -34,19 +34,37 @@ pub fn Subject.is_heard_on(self, crossing: Crossing) -> Bool {
   }
 }
 
+// Each level shaken so far has a count, and so do each crossing's clinks.
+pub spec fn is_counted(subject: Subject, road: Road, heard: [Crossing]) -> Bool {
+  match subject {
+    :bottles(level) => level <= road.levels and heard.any(crossing => crossing.shakes(level))
+    :clinks(crossing) => heard.has(crossing)
+  }
+}
+
 // All that there is to count on these crossings, with the levels first.
 pub fn subjects_of(road: Road, heard: [Crossing]) -> List<Subject> {
-  claim every level: Level {
-    result.has(:bottles(level)) == (level <= road.levels and heard.any(it => it.shakes(level)))
-  }
-
-  claim every crossing: Crossing { result.has(:clinks(crossing)) == heard.has(crossing) }
+  claim every subject: Subject { result.has(subject) == is_counted(subject, road, heard) }
 
   shaken = road.all_levels().filter(level => heard.any(it => it.shakes(level)))
   shaken.map(level => Subject.bottles(level)) + heard.map(crossing => Subject.clinks(crossing))
 }
 
+// These are the counts for those crossings, and each has the crate's own number.
+pub spec fn are_true(counts: [Count], road: Road, crate: [Level], heard: [Crossing]) -> Bool {
+  every count in counts {
+    is_counted(count.subject, road, heard) and count.number == count.subject.number_in(crate)
+  }
+    and every subject: Subject {
+      if is_counted(subject, road, heard) {
+        any count in counts { count.subject == subject }
+      }
+    }
+}
+
 pub fn true_counts(road: Road, crate: [Level], heard: [Crossing]) -> List<Count> {
+  claim are_true(result, road, crate, heard)
+
   subjects_of(road, heard).map(subject => Count { subject, number: subject.number_in(crate) })
 }
 
@@ -62,19 +80,79 @@ pub fn agrees_with(row: [Level], counts: [Count]) -> Bool {
   not counts.any(count => count.rules_out(row))
 }
 
+// Two crates sound the same on a crossing exactly if they agree on all that's counted on it.
+pub proof fn reading_is_its_counts(a: [Level], b: [Level], crossing: Crossing) {
+  claim (listen(a, crossing) == listen(b, crossing)) == every subject: Subject {
+    if subject.is_heard_on(crossing) { subject.number_in(a) == subject.number_in(b) }
+  }
+
+  same_rattles(listen(a, crossing), listen(b, crossing))
+  prove Subject.clinks(crossing).is_heard_on(crossing)
+  prove every level: Level {
+    (listen(a, crossing).rattles_at(level) == listen(b, crossing).rattles_at(level))
+      == (not Subject.bottles(level).is_heard_on(crossing)
+        or Subject.bottles(level).number_in(a) == Subject.bottles(level).number_in(b))
+  }
+}
+
+// Nothing that's heard on a crossing goes uncounted.
+pub proof fn no_subject_is_missed(
+  road: Road,
+  a: [Level],
+  b: [Level],
+  heard: [Crossing],
+  crossing: Crossing,
+) {
+  require road.allows(a) and road.allows(b) and heard.has(crossing)
+
+  claim (listen(a, crossing) == listen(b, crossing)) == every subject: Subject {
+    if is_counted(subject, road, heard) and subject.is_heard_on(crossing) {
+      subject.number_in(a) == subject.number_in(b)
+    }
+  }
+
+  reading_is_its_counts(a, b, crossing)
+  prove every subject: Subject {
+    if subject.is_heard_on(crossing) and not is_counted(subject, road, heard) {
+      subject.number_in(a) == 0 and subject.number_in(b) == 0
+    }
+  }
+}
+
 // The true counts say just what the crossings' readings do, no more and no less.
 pub proof fn counts_tell_what_was_heard(
+  counts: [Count],
   road: Road,
   crate: [Level],
   other: [Level],
   heard: [Crossing],
 ) {
-  require road.allows(crate) and road.allows(other)
+  require road.allows(crate) and road.allows(other) and are_true(counts, road, crate, heard)
 
-  claim agrees_with(other, true_counts(road, crate, heard)) == sound_alike(other, crate, heard)
-  claim if sound_alike(other, crate, heard) {
-    true_counts(road, other, heard) == true_counts(road, crate, heard)
+  claim agrees_with(other, counts) == sound_alike(other, crate, heard)
+
+  spec is_same = every subject: Subject {
+    if is_counted(subject, road, heard) { subject.number_in(other) == subject.number_in(crate) }
   }
+
+  prove every crossing in heard {
+    (listen(other, crossing) == listen(crate, crossing)) == every subject: Subject {
+      if is_counted(subject, road, heard) and subject.is_heard_on(crossing) {
+        subject.number_in(other) == subject.number_in(crate)
+      }
+    }
+  } by {
+    no_subject_is_missed(road, other, crate, heard, crossing)
+  }
+
+  prove every subject: Subject {
+    if is_counted(subject, road, heard) {
+      any crossing in heard { subject.is_heard_on(crossing) }
+    }
+  }
+
+  prove is_same == sound_alike(other, crate, heard)
+  prove is_same == agrees_with(other, counts)
 }
 
 test "a level is counted once however often it's shaken, and each crossing's clinks on their own" {

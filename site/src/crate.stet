@@ -19,8 +19,11 @@ pub fn clinks_after(crate: [Level], slot: Int, crossing: Crossing) -> Bool {
 
 // How many pairs of neighbors are both shaking.
 spec fn shaking_neighbors(crate: [Level], crossing: Crossing) -> Int {
-  range_list(1, crate.size)
-    .count(slot => crossing.strength(crate[slot - 1]) > 0 and crossing.strength(crate[slot]) > 0)
+  range_list(1, crate.size).count(slot => pair_shakes(crate, slot, crossing))
+}
+
+spec fn pair_shakes(crate: [Level], slot: Int, crossing: Crossing) -> Bool {
+  crossing.strength(crate[slot - 1]) > 0 and crossing.strength(crate[slot]) > 0
 }
 
 pub fn listen(crate: [Level], crossing: Crossing) -> Reading {
@@ -45,3 +48,40 @@ pub fn listen(crate: [Level], crossing: Crossing) -> Reading {
 
 // Whether these are the same row of bottles, seen from one side of the truck or from the other.
 pub fn is_same_or_mirrored(a: [Level], b: [Level]) -> Bool { a == b or a == b.reversed() }
+
+// No crossing can tell a crate from its mirror image.
+pub proof fn mirror_sounds_alike(crate: [Level], crossing: Crossing) {
+  claim listen(crate.reversed(), crossing) == listen(crate, crossing)
+
+  mirror_has_the_same_pairs(crate, crossing, crate.size)
+  same_rattles(listen(crate.reversed(), crossing), listen(crate, crossing))
+}
+
+// The first `size` bottles of the mirror image have as many shaking pairs as the crate's last.
+proof fn mirror_has_the_same_pairs(crate: [Level], crossing: Crossing, size: Size) {
+  require size <= crate.size
+
+  claim range_list(1, size).count(slot => pair_shakes(crate.reversed(), slot, crossing))
+    == range_list(crate.size - size + 1, crate.size)
+      .count(slot => pair_shakes(crate, slot, crossing))
+
+  if size > 1 {
+    mirror_has_the_same_pairs(crate, crossing, size - 1)
+    from = crate.size - size + 1
+    prove range_list(from, crate.size) == [from] + range_list(from + 1, crate.size)
+    prove range_list(1, size) == range_list(1, size - 1) + [size - 1]
+    prove pair_shakes(crate.reversed(), size - 1, crossing) == pair_shakes(crate, from, crossing)
+  }
+}
+
+// A reading has nothing in its rattles but a count for each level.
+pub proof fn same_rattles(a: Reading, b: Reading) {
+  claim (a.rattles == b.rattles)
+    == every level: Level { a.rattles_at(level) == b.rattles_at(level) }
+
+  if every level: Level { a.rattles_at(level) == b.rattles_at(level) } {
+    prove every index in 0..top_level { a.rattles[index] == b.rattles[index] } by {
+      prove a.rattles_at(index + 1) == b.rattles_at(index + 1)
+    }
+  }
+}

@@ -1,6 +1,8 @@
 // What can be worked out from the counts so far, and what to try next.
-import ./counts { Count, agrees_with, counts_tell_what_was_heard, true_counts }
-import ./crate { Reading, is_same_or_mirrored, listen }
+import ./counts {
+  Count, agrees_with, are_true, counts_tell_what_was_heard, subjects_of, true_counts,
+}
+import ./crate { Reading, is_same_or_mirrored, listen, mirror_sounds_alike }
 import ./packing { is_distinguishable, sound_alike }
 import ./road { Road }
 import ./shaking { Crossing, Level }
@@ -57,6 +59,12 @@ pub fn hint_for(road: Road, counts: [Count]) -> Hint {
   if counts.any(count => count.number is none) { return :fill_blanks }
   possible = still_possible(road, counts)
   first = possible.first() else return :nothing_fits
+  prove every crossing: Crossing {
+    listen(first.reversed(), crossing) == listen(first, crossing)
+  } by {
+    mirror_sounds_alike(first, crossing)
+  }
+
   if possible.all(row => is_same_or_mirrored(row, first)) { return :heard_enough }
 
   // Wrong counts can leave only crates that would have been repacked.
@@ -67,12 +75,26 @@ pub fn hint_for(road: Road, counts: [Count]) -> Hint {
 }
 
 // By the true counts, there's a crossing to suggest exactly while another arrangement still fits.
-pub proof fn hints_last_until_certain(road: Road, crate: [Level], heard: [Crossing]) {
-  require road.allows(crate)
+pub proof fn hints_last_until_certain(
+  counts: [Count],
+  road: Road,
+  crate: [Level],
+  heard: [Crossing],
+) {
+  require road.allows(crate) and are_true(counts, road, crate, heard)
 
-  spec hint = hint_for(road, true_counts(road, crate, heard))
+  spec hint = hint_for(road, counts)
   claim (hint == :heard_enough) == is_certain(road, crate, heard)
   claim if is_distinguishable(road, crate) { hint is :heard_enough | :cross(_) }
+
+  prove every row: List<Level> {
+    is_possible(road, counts, row) == (road.allows(row) and sound_alike(row, crate, heard))
+  } by {
+    if road.allows(row) { counts_tell_what_was_heard(counts, road, crate, row, heard) }
+  }
+
+  prove is_possible(road, counts, crate.list())
+  prove every count in counts { count.number is not none }
 }
 
 // Neither the hint nor the count of arrangements says more than the crossings have. Any other crate
@@ -90,7 +112,13 @@ pub proof fn advice_gives_nothing_away(
   claim count_possible(road, true_counts(road, crate, heard))
     == count_possible(road, true_counts(road, other, heard))
 
-  counts_tell_what_was_heard(road, crate, other, heard)
+  counts_tell_what_was_heard(true_counts(road, crate, heard), road, crate, other, heard)
+  prove every subject in subjects_of(road, heard) {
+    subject.number_in(crate) == subject.number_in(other)
+  }
+
+  // The crate enters the advice only through its counts.
+  prove true_counts(road, crate, heard) == true_counts(road, other, heard)
 }
 
 // How many pairs of these arrangements the crossing can't tell apart.

@@ -1,5 +1,5 @@
 // How a guess compares with what's been counted. It uses nothing that the player hasn't been told.
-import ./counts { Count, true_counts }
+import ./counts { Count, no_subject_is_missed, reading_is_its_counts, true_counts }
 import ./crate { listen }
 import ./road { Road }
 import ./shaking { Crossing, Level }
@@ -22,6 +22,12 @@ pub fn fit_of(guess: [Level], counts: [Count], crossing: Crossing) -> Fit {
     if count.subject.is_heard_on(crossing) { count.number == count.subject.number_in(guess) }
   }
 
+  claim (result == :wrong_bottles) == any count in counts {
+    count.subject is :bottles(_) and count.subject.is_heard_on(crossing) and count.rules_out(guess)
+  }
+
+  claim if result is :wrong_clinks(in_guess) { in_guess == listen(guess, crossing).clinks }
+
   row = counts.filter(count => count.subject.is_heard_on(crossing))
   broken = row.filter(count => count.rules_out(guess))
   if broken.any(count => count.subject is :bottles(_)) { return :wrong_bottles }
@@ -41,6 +47,8 @@ pub proof fn fit_follows_the_reading(
 
   claim (fit_of(guess, true_counts(road, crate, heard), crossing) == :fits)
     == (listen(guess, crossing) == listen(crate, crossing))
+
+  no_subject_is_missed(road, guess, crate, heard, crossing)
 }
 
 // Trying guesses against a crossing tells no more about the crate than its reading did.
@@ -56,6 +64,8 @@ pub proof fn fit_gives_nothing_away(
 
   claim fit_of(guess, true_counts(road, crate, heard), crossing)
     == fit_of(guess, true_counts(road, other, heard), crossing)
+
+  reading_is_its_counts(crate, other, crossing)
 }
 
 test "a guess can have the wrong bottles, or the right ones in the wrong order" {

@@ -1,6 +1,6 @@
 // One attempt at one crate, from the first crossing until the cloth comes off.
 import json { Json }
-import ./counts { Count, Subject, subjects_of, true_counts }
+import ./counts { Count, Subject, is_counted, subjects_of, true_counts }
 import ./crate { is_same_or_mirrored, listen }
 import ./deduction
 import ./packing { Seed, is_distinguishable, pack, sound_alike }
@@ -93,7 +93,7 @@ pub fn Game.is_counting(self) -> Bool { @is_by_ear and not @is_lifted }
 // Writes one count, or clears it.
 pub fn Game.write(edit self, subject: Subject, number: Int?) {
   spec is_open = old @is_by_ear and not old @is_lifted
-  spec is_asked = subjects_of(old @road, old @heard).has(subject)
+  spec is_asked = is_counted(subject, old @road, old @heard)
   spec most = if subject is :bottles(_) { old @road.slots } else { old @road.slots - 1 }
   claim if is_open and is_asked and 0 <= (number else 0) <= most {
     @written.get(subject) == number
@@ -116,6 +116,11 @@ pub fn Game.write(edit self, subject: Subject, number: Int?) {
 
 // Every count that the player has to write, blank or not.
 pub fn Game.written_counts(self) -> List<Count> {
+  claim result.size == subjects_of(@road, @heard).size
+  claim every index, subject in subjects_of(@road, @heard) {
+    result[index].subject == subject and result[index].number == @written.get(subject)
+  }
+
   subjects_of(@road, @heard).map(subject => Count { subject, number: @written.get(subject) })
 }
 
@@ -149,11 +154,32 @@ spec fn has_every_count_right(game: Game, crate: [Level]) -> Bool {
   }
 }
 
+// The ledger asks for just the counts that the readings have.
+proof fn marking_is_fair(game: Game, crate: [Level]) {
+  claim has_every_count_right(game, crate) == every subject: Subject {
+    if is_counted(subject, game.road, game.heard) {
+      game.written.get(subject) == subject.number_in(crate)
+    }
+  }
+
+  prove every crossing in game.heard { is_counted(:clinks(crossing), game.road, game.heard) }
+  prove every crossing in game.heard {
+    every level: Level {
+      if level <= game.road.levels and crossing.shakes(level) {
+        is_counted(:bottles(level), game.road, game.heard)
+          and listen(crate, crossing).rattles_at(level) == Subject.bottles(level).number_in(crate)
+      }
+    }
+  }
+}
+
 // With every count right, the advice is what an ordinary game would give.
 pub proof fn right_counts_get_the_ordinary_advice(game: Game, crate: [Level]) {
   require has_every_count_right(game, crate)
 
   claim game.counts_to_go_by(crate, game.heard) == true_counts(game.road, crate, game.heard)
+
+  marking_is_fair(game, crate)
 }
 
 // Notes a crossing. It's free to repeat one, or to drive once the cloth is off.
@@ -265,6 +291,7 @@ pub fn Game.verdict(self, crate: [Level]) -> Verdict? {
   is_right = is_same_or_mirrored(guess, crate)
   is_certain = is_right and deduction.is_certain(@road, crate, @heard)
   is_thrifty = is_certain and @heard.size <= @road.par and not @was_helped
+  proof marking_is_fair(self, crate)
   has_good_ear = is_certain and @is_by_ear and @written_counts().all(it => it.is_right_for(crate))
   Verdict { is_right, is_certain, is_thrifty, has_good_ear }
 }

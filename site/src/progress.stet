@@ -1,4 +1,5 @@
-// All that's remembered between visits: a game for each road that's been opened, and what's been won.
+// All that's remembered between visits: a game for each road that's been opened, and what's been
+// won.
 import json { Json }
 import ./game { Game }
 import ./packing { Seed, pack }
@@ -6,7 +7,12 @@ import ./road { Road }
 
 // `best` has the most stars won on each road, by the road's name, and `good_ears` has the roads
 // where that badge has been won.
-pub data Progress { game: Game, waiting: List<Game> = [], best: Map<Text, Int> = Map(), good_ears: List<Road> = [] }
+pub data Progress {
+  game: Game,
+  waiting: List<Game> = [],
+  best: Map<Text, Int> = Map(),
+  good_ears: List<Road> = [],
+}
 
 pub Progress is Json
 
@@ -52,7 +58,9 @@ pub fn Progress.lift_cloth(edit self) {
 
   // Good Ear is added just where it's earned, and is never taken away.
   claim every road: Road {
-    @good_ears.has(road) == (old @good_ears.has(road) or (road == @game.road and @game.verdict(pack(road, @game.seed))?.has_good_ear == true))
+    @good_ears.has(road)
+      == (old @good_ears.has(road)
+        or (road == @game.road and @game.verdict(pack(road, @game.seed))?.has_good_ear == true))
   }
 
   claim @game.is_lifted == (old @game.guess() is not none)

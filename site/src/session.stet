@@ -67,7 +67,9 @@ pub fn set_by_ear(is_on: Bool) { _ = play((edit it) => it.game.set_by_ear(is_on)
 
 pub fn note_crossing(crossing: Crossing) -> Bool { play((edit it) => it.game.cross(crossing)) }
 
-pub fn write(subject: Subject, number: Int?) { _ = play((edit it) => it.game.write(subject, number)) }
+pub fn write(subject: Subject, number: Int?) {
+  _ = play((edit it) => it.game.write(subject, number))
+}
 
 pub fn note_help() -> Bool { play((edit it) => it.game.note_help()) }
 

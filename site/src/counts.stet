@@ -1,7 +1,7 @@
 // What a listener counts. The page's advice is worked out from these counts and not from the crate,
 // so it can't tell more than they do.
 import json { Json }
-import ./crate { listen, same_rattles }
+import ./crate { listen }
 import ./packing { sound_alike }
 import ./road { Road }
 import ./shaking { Crossing, Level }
@@ -86,7 +86,6 @@ pub proof fn reading_is_its_counts(a: [Level], b: [Level], crossing: Crossing) {
     if subject.is_heard_on(crossing) { subject.number_in(a) == subject.number_in(b) }
   }
 
-  same_rattles(listen(a, crossing), listen(b, crossing))
   prove Subject.clinks(crossing).is_heard_on(crossing)
   prove every level: Level {
     (listen(a, crossing).rattles_at(level) == listen(b, crossing).rattles_at(level))
@@ -111,12 +110,8 @@ pub proof fn no_subject_is_missed(
     }
   }
 
+  // A level that the road doesn't have has no count, but neither crate has a bottle at it.
   reading_is_its_counts(a, b, crossing)
-  prove every subject: Subject {
-    if subject.is_heard_on(crossing) and not is_counted(subject, road, heard) {
-      subject.number_in(a) == 0 and subject.number_in(b) == 0
-    }
-  }
 }
 
 // The true counts say just what the crossings' readings do, no more and no less.
@@ -145,13 +140,6 @@ pub proof fn counts_tell_what_was_heard(
     no_subject_is_missed(road, other, crate, heard, crossing)
   }
 
-  prove every subject: Subject {
-    if is_counted(subject, road, heard) {
-      any crossing in heard { subject.is_heard_on(crossing) }
-    }
-  }
-
-  prove is_same == sound_alike(other, crate, heard)
   prove is_same == agrees_with(other, counts)
 }
 

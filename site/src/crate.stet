@@ -39,6 +39,9 @@ pub fn listen(crate: [Level], crossing: Crossing) -> Reading {
 
   var rattles = [0; top_level], clinks = 0
   for slot, level in crate {
+    // Each clink so far took one more shaking bottle, after the first.
+    invariant clinks == 0 or clinks < crate[..slot].count(it => crossing.shakes(it))
+
     if crossing.shakes(level) { rattles[level - 1] += 1 }
     if clinks_after(crate, slot - 1, crossing) { clinks += 1 }
   }
@@ -54,7 +57,6 @@ pub proof fn mirror_sounds_alike(crate: [Level], crossing: Crossing) {
   claim listen(crate.reversed(), crossing) == listen(crate, crossing)
 
   mirror_has_the_same_pairs(crate, crossing, crate.size)
-  same_rattles(listen(crate.reversed(), crossing), listen(crate, crossing))
 }
 
 // The first `size` bottles of the mirror image have as many shaking pairs as the crate's last.
@@ -68,20 +70,6 @@ proof fn mirror_has_the_same_pairs(crate: [Level], crossing: Crossing, size: Siz
   if size > 1 {
     mirror_has_the_same_pairs(crate, crossing, size - 1)
     from = crate.size - size + 1
-    prove range_list(from, crate.size) == [from] + range_list(from + 1, crate.size)
-    prove range_list(1, size) == range_list(1, size - 1) + [size - 1]
     prove pair_shakes(crate.reversed(), size - 1, crossing) == pair_shakes(crate, from, crossing)
-  }
-}
-
-// A reading has nothing in its rattles but a count for each level.
-pub proof fn same_rattles(a: Reading, b: Reading) {
-  claim (a.rattles == b.rattles)
-    == every level: Level { a.rattles_at(level) == b.rattles_at(level) }
-
-  if every level: Level { a.rattles_at(level) == b.rattles_at(level) } {
-    prove every index in 0..top_level { a.rattles[index] == b.rattles[index] } by {
-      prove a.rattles_at(index + 1) == b.rattles_at(index + 1)
-    }
   }
 }

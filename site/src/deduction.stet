@@ -1,7 +1,5 @@
 // What can be worked out from the counts so far, and what to try next.
-import ./counts {
-  Count, agrees_with, are_true, counts_tell_what_was_heard, subjects_of, true_counts,
-}
+import ./counts { Count, agrees_with, are_true, counts_tell_what_was_heard, true_counts }
 import ./crate { Reading, is_same_or_mirrored, listen, mirror_sounds_alike }
 import ./packing { is_distinguishable, sound_alike }
 import ./road { Road }
@@ -59,6 +57,8 @@ pub fn hint_for(road: Road, counts: [Count]) -> Hint {
   if counts.any(count => count.number is none) { return :fill_blanks }
   possible = still_possible(road, counts)
   first = possible.first() else return :nothing_fits
+
+  // If only a row and its mirror image are left, no crossing can narrow them down.
   prove every crossing: Crossing {
     listen(first.reversed(), crossing) == listen(first, crossing)
   } by {
@@ -113,9 +113,6 @@ pub proof fn advice_gives_nothing_away(
     == count_possible(road, true_counts(road, other, heard))
 
   counts_tell_what_was_heard(true_counts(road, crate, heard), road, crate, other, heard)
-  prove every subject in subjects_of(road, heard) {
-    subject.number_in(crate) == subject.number_in(other)
-  }
 
   // The crate enters the advice only through its counts.
   prove true_counts(road, crate, heard) == true_counts(road, other, heard)

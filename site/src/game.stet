@@ -162,7 +162,6 @@ proof fn marking_is_fair(game: Game, crate: [Level]) {
     }
   }
 
-  prove every crossing in game.heard { is_counted(:clinks(crossing), game.road, game.heard) }
   prove every crossing in game.heard {
     every level: Level {
       if level <= game.road.levels and crossing.shakes(level) {

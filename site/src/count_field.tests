@@ -127,3 +127,35 @@ test "two tabs write in one ledger" {
   second.type("Clinks, crossing 1", "0")
   expect written_row(first, 1) == "1 ? 0" and written_row(second, 1) == "1 ? 0"
 }
+
+test "with every count right, the page gives an ordinary game's numbers, fits and hints" {
+  set_time_limit(120s)
+  by_ear = open_by_ear("orchard-0")
+  ordinary = open_tab("/?crate=orchard-0", browser: "friend")
+  ordinary.set_frame_rate(10)
+
+  // The crate is 2 4 3 3. The first crossing shakes nothing, and the guess fits all but the last.
+  for tab in [by_ear, ordinary] { fill_in(tab, [2, 3, 3, 4]) }
+  crossings = [(360, "0"), (90, "0 1 0"), (210, "2 1 2"), (150, "1 2 1")]
+  for index, (speed, numbers) in crossings {
+    set_off(by_ear, speed, "Close")
+    drive(ordinary, speed, "Close")
+    write_row(by_ear, index + 1, numbers)
+    for tab in [by_ear, ordinary] {
+      tab.click("Hint")
+      if index == 0 { tab.click("Ask") }
+    }
+
+    shown = css("#tally, .fit, #speed, #spacing")
+    expect by_ear.texts(shown) == ordinary.texts(shown)
+  }
+
+  expect by_ear.texts(css(".fit")) == ["2 clinks", "fits", "fits", "fits"]
+}
+
+test "nothing that a person does at random breaks a game by ear" {
+  set_time_limit(120s)
+  tab = open_crossed()
+  tab.set_frame_rate(5)
+  tab.run_random_steps(80)
+}

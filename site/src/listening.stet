@@ -24,12 +24,6 @@ action set_by_ear(is_on: Bool) {
   session.set_by_ear(is_on)
 }
 
-fn switch_note() -> Str {
-  if session.game.is_lifted { return "Set for this crate" }
-  if session.game.is_switch_locked() { return "Off until the next crate" }
-  "You do the counting"
-}
-
 pub view Listening() {
   <section class="panel listening" aria-label="Listening">
     <label class="by-ear">
@@ -44,7 +38,13 @@ pub view Listening() {
       />
       <span>
         <b>"By ear"<Icon name={icons.ear}/></b>
-        <small id="by-ear-note">{switch_note()}</small>
+        <small id="by-ear-note">
+          if session.game.is_switch_locked() {
+            "Locked for this crate"
+          } else {
+            "You do the counting"
+          }
+        </small>
       </span>
     </label>
     <Keys/>

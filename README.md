@@ -34,18 +34,21 @@ there's a key for each of the road's levels and one for the clink. They're free,
   game's first crossing. After that it can only go off, which asks first and is for good. Lifting
   the cloth locks it.
 - **A new game takes the setting of the game just left,** unless it comes from a link, which keeps
-  the setting that it was copied with. Old links and saves open ordinary games.
+  the setting that it was copied with. Old links and saves open ordinary games. A new player's Dairy
+  Lane game is made as the page opens, so it's ordinary even if they came by a link to another road.
 - **Under the cloth, only the sound tells anything.** A trace has just its lanes and pen, and no
   notes float up. Test drives are drawn in full. If the page is muted, it says so beside Drive.
 - **You write the counts in the ledger.** Each level shaken so far has one, from 0 to the number of
   slots, which its rows share. Each crossing has one for its clinks, from 0 to one fewer. They start
-  blank, are saved, and can be changed or cleared for free until the cloth comes off.
+  blank, are saved, and can be changed or cleared for free until the cloth comes off. Pick a number
+  or type it, and pick "?" or press Delete to clear it. Turning By ear off discards them.
 - **The page goes by what's written,** right or wrong, for the number of arrangements, the guess's
   fit, the warning and the hint. A blank rules nothing out, but its row is never marked "fits".
+  A count takes effect as it's written, whereas an ordinary game's wait for the truck to stop.
 - **The hint** only asks for the blank counts while there are any, and only says so if no crossing
   could narrow the arrangements left. Neither answer costs Thrifty.
 - **Lifting the cloth** shows the traces and the true counts, and marks yours. A blank isn't right.
-  The stars go by the true readings.
+  The stars go by the true readings, and from then on so do the number of arrangements and the fits.
 - **Good Ear** is a badge for a Certain game that was by ear to the end, with every count right. It
   shows in the result and on the road's tab, and is never taken away.
 
@@ -80,6 +83,21 @@ These are proved, for every input:
 - **Each star is given exactly when it's earned.** Certain is for a right guess when no other
   arrangement fits the crossings made. Thrifty is for Certain within par and with no hint. So a
   lucky guess wins one star at most.
+- **Good Ear is given exactly when it's earned:** for Certain, by ear, with every count as the
+  crate's readings have it. Lifting the cloth, changing roads and taking a new crate never remove it.
+  The marks on each count, and their sum, are only tested.
+- **The switch keeps its rules.** It's free until the first crossing, and then only goes off. No
+  move makes an ordinary game with a crossing into one by ear. That the page asks first, and which
+  setting a new game gets, are only tested.
+- **Writing a count changes that count alone.** It's taken exactly if the game is by ear and under
+  the cloth, the count belongs to a crossing made, and the number is in range.
+- **By ear and under the cloth, the counts that the advice goes by don't depend on the crate.** The
+  number of arrangements, the fits and the hint are never given the crate, but only those counts.
+  That the rest of the page shows nothing of it is only tested.
+- **With every count right, they're the counts that an ordinary game goes by,** so the advice is the
+  same. Those rule out just the arrangements that would have sounded different.
+- **A row fits exactly if all its counts are written and match the guess.** It rules the guess out
+  exactly if a written one doesn't match.
 - **Each move changes only what it should.** A new crossing is added once. Filling sets one bottle's
   level, and moving a bottle shifts only those in between. No move swaps the crate or takes back a
   crossing or a hint, and none changes a game whose cloth is off.
@@ -90,8 +108,10 @@ These are proved, for every input:
   on.** That the page asks before it throws such a game away is only tested.
 - **The hint, the count of arrangements and a guess's fit give nothing away.** Each is the same for
   any two crates that have sounded alike so far. That the count is right is only tested.
-- **There's a hint exactly while another arrangement still fits,** and it's a crossing on offer.
-  That it's a useful one is only tested.
+- **The hint suggests a crossing exactly if no count is blank and some crossing could narrow the
+  arrangements left,** and it's one on offer. In an ordinary game, that's exactly while another
+  arrangement still fits. That it's a useful one, and that the other answers are free, is only
+  tested.
 - **The crossing that's offered after a wrong guess tells it from the crate.** Finding such a
   crossing for every wrong guess is only tested.
 
@@ -119,6 +139,10 @@ These are tested on examples:
   test/under_the_cloth.py plays one game on three pairs of crates that sound alike, and compares all
   of the markup at five frames a second, and every sound. This isn't secrecy, since the seed in a
   link or a saved game gives the crate to anyone who runs the packer.
+- **By ear, nothing that's drawn or labeled tells anything.** The same script plays by ear on two
+  pairs of crates that sound different, and all of the markup has to be the same. No real screen
+  reader has been tried.
+- **The page fits from 320 pixels wide,** with Night Run's 45 crossings in the ledger, by ear or not.
 - **A link or a saved game always means the same crate.** Twelve seeds on each road are pinned,
   along with a link to each road and a game as the first version saved it.
 - **A player who shares a crate keeps it,** even if it's their first and they've made no move.
@@ -148,11 +172,14 @@ test/chromium.py, and put the helpers in test/in_page into it.
 
 | | Files |
 |-|-|
-| Rules | shaking, crate, road, packing, deduction, fit, game, progress, link |
+| Rules | shaking, crate, road, packing, counts, deduction, fit, game, progress, link |
 | Sound and timing | score, synth, cues, motion |
-| State | session, driving, speaker |
+| State | session, driving, known, speaker |
 | The picture | scene, landscape, truck, cargo, bottle |
-| The panels | app, toolbar, controls, dial, logbook, trace, ledger, guess, verdict, help, words |
+| The panels | app, toolbar, controls, dial, listening, logbook, trace, ledger, count_field, guess, verdict, help, words |
 
 It uses Stet's look, icons, tabs, dialogs, toasts, tooltips, sortable list and data table. It leaves
-out widgets/shortcuts, since every control is an ordinary one that the keyboard already reaches.
+out widgets/shortcuts, since every control is an ordinary one that the keyboard already reaches. It
+leaves out the data table's grid too, whose cells each belong to one row and are opened before
+they're edited. A level's count is shared by its rows, and has to be quick to set while the
+truck runs, so each count is a plain select.

@@ -84,8 +84,8 @@ These are proved, for every input:
   arrangement fits the crossings made. Thrifty is for Certain within par and with no hint. So a
   lucky guess wins one star at most.
 - **Good Ear is given exactly when it's earned:** for Certain, by ear, with every count as the
-  crate's readings have it. Lifting the cloth, changing roads and taking a new crate never remove it.
-  The marks on each count, and their sum, are only tested.
+  crate's readings have it. Lifting the cloth, changing roads and taking a new crate never remove
+  it. The marks on each count, and their sum, are only tested.
 - **The switch keeps its rules.** It's free until the first crossing, and then only goes off. No
   move makes an ordinary game with a crossing into one by ear. That the page asks first, and which
   setting a new game gets, are only tested.
@@ -142,7 +142,8 @@ These are tested on examples:
 - **By ear, nothing that's drawn or labeled tells anything.** The same script plays by ear on two
   pairs of crates that sound different, and all of the markup has to be the same. No real screen
   reader has been tried.
-- **The page fits from 320 pixels wide,** with Night Run's 45 crossings in the ledger, by ear or not.
+- **The page fits from 320 pixels wide,** with Night Run's 45 crossings in the ledger, by ear or
+  not.
 - **A link or a saved game always means the same crate.** Twelve seeds on each road are pinned,
   along with a link to each road and a game as the first version saved it.
 - **A player who shares a crate keeps it,** even if it's their first and they've made no move.

@@ -49,8 +49,27 @@ there's a key for each of the road's levels and one for the clink. They're free,
   could narrow the arrangements left. Neither answer costs Thrifty.
 - **Lifting the cloth** shows the traces and the true counts, and marks yours. A blank isn't right.
   The stars go by the true readings, and from then on so do the number of arrangements and the fits.
+  The result says how many counts were right, unless there was nothing to count.
 - **Good Ear** is a badge for a Certain game that was by ear to the end, with every count right. It
   shows in the result and on the road's tab, and is never taken away.
+
+## Packing a crate for a friend
+
+- **Pack for a friend copies a link that puts your guess under their cloth,** on the same road and
+  in the same order. It's free, and changes nothing in your game. If the browser won't copy, the
+  page shows the address.
+- **There's no link if a bottle is empty, or if the crate couldn't be worked out,** because another
+  order of its bottles, apart from the mirror image, sounds the same on every crossing. The page
+  says which, and leaves the clipboard alone. Bottles that are all alike can be worked out, so you
+  can pack them, though the page never does.
+- **The link is like any crate's.** It keeps your By ear setting, has none of your crossings or
+  counts, and asks before it replaces a game that's under way. Its number disguises the levels, but
+  isn't secret. A number that stands for no fair crate is a broken link.
+- **Your friend's game is like any other,** and Copy a link passes the same crate on. Their next new
+  crate is packed by the page.
+- **The same bottles on the same road are the same crate, whoever packed them by hand.** One that
+  the page packed always counts as another, so opening your own link can't tell you whether your
+  guess is right.
 
 ## Limits
 
@@ -160,7 +179,7 @@ These are tested on examples:
   Otherwise one or two crossings would give the crate away.
 - There's no limit on crossings, so "the available crossings" are all that a road's controls can be
   set to. Repeating one is free. There's one guess.
-- Levels can repeat, but a crate whose bottles are all alike is repacked.
+- Levels can repeat, but the page repacks a crate of its own whose bottles are all alike.
 - A link to the crate that a player already has on that road shows their game as it stands, even if
   its cloth is off.
 - Fuller bottles rattle at faster rates and sound higher notes. The physics is a game's, and the

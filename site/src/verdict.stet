@@ -70,6 +70,9 @@ view Star(is_won: Bool, name: Str, meaning: Str) {
 
 view EarReport(has_good_ear: Bool) {
   counts = session.game.written_counts()
+
+  if counts.is_empty() { return }
+
   right = counts.count(count => count.is_right_for(session.crate))
 
   <div class="ear-report">

@@ -162,6 +162,14 @@ test "by ear, lifting the cloth shows the true counts, and marks the player's" {
 
 fn ear_report(tab: BrowserTab) -> List<Text> { tab.texts(css(".ear-report p")) }
 
+test "by ear, a result with no crossings says nothing about counts" {
+  tab = open_by_ear("dairy-0")
+  fill_in(tab, [1, 2, 3])
+  tab.click("Lift the cloth")
+  expect tab.is_visible("Not this time") and not tab.has_text(css("#verdict"), "count")
+  expect tab.count(css(".ear-report")) == 0
+}
+
 test "every count right wins Good Ear, which a later miss and a reload don't take away" {
   tab = open_by_ear("dairy-0")
   drive(tab, 90, "Close")
@@ -177,7 +185,7 @@ test "every count right wins Good Ear, which a later miss and a reload don't tak
   fill_in(tab, [1, 1, 1])
   tab.click("Lift the cloth")
   tab.reload()
-  expect tab.is_visible("Not this time") and ear_report(tab) == ["0 of 0 counts right"]
+  expect tab.is_visible("Not this time") and ear_report(tab).is_empty()
   expect tab.is_visible("Dairy Lane 3 of 3 stars Good Ear") and tab.count(css(".good-ear")) == 1
 }
 

@@ -47,3 +47,37 @@ pub fn pack(road: Road, seed: Seed) -> List<Level> {
     if crate.any(level => level != crate[0]) and not has_twin(road, crate) { return crate }
   }
 }
+
+// Who packed a crate. On a given road, that and the seed always give the same one.
+pub type Packing = by_page(Seed) | by_hand(Seed)
+
+// The seed of a crate that's packed by hand is its levels, read as one number and scrambled so that
+// nobody sees them at a glance. Links and saved games rely on this too.
+fn disguise(crate: [Level]) -> Seed { as_number(crate) * 618_036 % 999_983 }
+
+fn as_number(crate: [Level]) -> Int {
+  last = crate.last() else return 0
+  as_number(crate[..crate.size - 1]) * 10 + last
+}
+
+// Packs just these bottles, unless nobody could work them out. They may be all alike.
+pub fn pack_by_hand(road: Road, crate: [Level]) -> Packing? {
+  require road.allows(crate)
+
+  if has_twin(road, crate) { none } else { :by_hand(disguise(crate)) }
+}
+
+// The crate that was packed by hand to get this seed. Most seeds have none.
+pub fn unpack(road: Road, seed: Seed) -> List<Level>? {
+  crate = try road.arrangements().first_where(row => disguise(row) == seed)
+  if has_twin(road, crate) { none } else { crate }
+}
+
+// What's under the cloth. Only an edited save can have a seed that doesn't unpack, and then its
+// crate is repacked, as any unfair one is.
+pub fn crate_of(road: Road, packing: Packing) -> List<Level> {
+  match packing {
+    :by_page(seed) => pack(road, seed)
+    :by_hand(seed) => unpack(road, seed) else pack(road, seed)
+  }
+}

@@ -47,3 +47,45 @@ test "a road and a seed mean the crate that they always have" {
   crates = seeds.map(seed => pack(road, seed).map(level => "{level}").join(""))
   expect crates.join(" ") == shipped_crates(road)
 }
+
+test "just the fair crates can be packed by hand, and each comes out as it went in" {
+  set_time_limit(120s)
+  road = each(Road.all)
+  fair = fair_crates(road)
+
+  // The last two roads have too many to try them all.
+  rows = road.arrangements()
+  for index in 0..rows.size by 1 + rows.size / 1025 * 17 {
+    crate = rows[index]
+    expect pack_by_hand(road, crate).map(it => crate_of(road, it))
+      == if fair.has(crate) { some(crate) } else { none }
+  }
+}
+
+test "bottles that are all alike can be packed by hand" {
+  road = each(Road.all)
+  for level in road.all_levels() {
+    crate = List.filled(road.slots, level)
+    expect pack_by_hand(road, crate).map(it => crate_of(road, it)) == some(crate)
+  }
+}
+
+test "a seed that stands for no fair crate doesn't unpack, and is repacked" {
+  seed = disguise(each<List<Level>>([1, 1, 1, 2, 1], [1, 2, 3], [5, 4, 3, 2, 1]))
+  expect unpack(:moor, seed) is none and crate_of(:moor, :by_hand(seed)) == pack(:moor, seed)
+}
+
+// Whether `text` has these levels in order, whatever is between them.
+fn spells(text: Str, levels: [Level]) -> Bool {
+  level = levels.first() else return true
+  (_, some(rest)) = text.cut_text("{level}") else return false
+  spells(rest, levels[1..])
+}
+
+test "no seed spells out its crate's levels, either way around" {
+  expect spells("1-203", [1, 2, 3]) and not spells("132", [1, 2, 3])
+  for crate in each(Road.all).arrangements() {
+    seed = "{disguise(crate)}"
+    expect not spells(seed, crate) and not spells(seed, crate.reversed())
+  }
+}

@@ -38,7 +38,7 @@ test "every road keeps its own game while the others are played" {
 
 test "every road's tab has room for Good Ear on a small phone" {
   tab = open_tab("/")
-  progress = Progress { game: Game(:dairy, 0), good_ears: Road.all }
+  progress = Progress { game: Game(:dairy, :by_page(0)), good_ears: Road.all }
   tab.store(:local, "progress", json.encode(progress))
   tab.resize(320, 740)
   expect tab.count(css(".good-ear")) == 5 and not tab.overflows_horizontally(css("html, .roads"))
@@ -74,6 +74,21 @@ test "what the first version saved still means the same crates, traces and stars
   expect tab.texts(css("figure")) == ["Under the cloth 5 4 3 2 3 5", "Your guess 5 3 2 3 4 5"]
   go_to(tab, "Dairy Lane")
   expect rows(tab) == ["1 1.5 m/s, 10 cm · ×1 ×1 1"]
+}
+
+// This is written out too, as it was when crates were first packed by hand.
+const save_of_a_packed_crate = [
+  `{"game":{"road":"dairy","seed":19720,"is_packed_by_hand":true,`,
+  `"bottles":[{"id":0,"level":3},{"id":1,"level":2},{"id":2,"level":1}]}}`,
+].join("")
+
+test "a saved crate that was packed by hand still has its bottles, and wins its own stars" {
+  tab = open_tab("/")
+  tab.store(:local, "progress", save_of_a_packed_crate)
+  tab.reload()
+  tab.click("Lift the cloth")
+  expect tab.texts(css("figure")) == ["Under the cloth 1 2 3", "Your guess 3 2 1"]
+  expect tab.is_visible("Dairy Lane 1 of 3 stars")
 }
 
 test "the page starts afresh if what's saved is damaged" {

@@ -190,7 +190,7 @@ test "a careful listener wins all three stars on at least 18 of a road's first 2
   var wins = 0
   for seed in 0..20 {
     crate = pack(road, seed)
-    var game = Game(road, seed)
+    var game = Game(road, :by_page(seed))
     while suggestion(road, crate, game.heard) is some(crossing) { game.cross(crossing) }
     for id, level in still_possible(road, true_counts(road, crate, game.heard))[0] {
       game.fill(id, level)

@@ -84,7 +84,7 @@ fn park() {
 
 // A run belongs to one crate, which this tab or another may swap at any moment.
 task stop_for_new_crate {
-  restart on session.road, session.seed
+  restart on session.road, session.packing
 
   stop()
   @latest = none

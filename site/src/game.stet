@@ -3,17 +3,19 @@ import json { Json }
 import ./counts { Count, Subject, is_counted, subjects_of, true_counts }
 import ./crate { is_same_or_mirrored, listen }
 import ./deduction
-import ./packing { Seed, is_distinguishable, pack, sound_alike }
+import ./packing { Packing, Seed, is_distinguishable, sound_alike }
 import ./road { Road }
 import ./shaking { Crossing, Level }
 
 // A bottle in the player's guess. Its id stays with it when it's moved.
 pub data GuessBottle { key id: Int, level: Level? = none }
 
-// The crate isn't kept here, since the seed gives it. That keeps the answer out of what's saved.
+// The crate isn't kept here, since its packing gives it. That keeps the answer out of what's saved.
 pub type Game {
   pub readonly road: Road,
-  pub readonly seed: Seed,
+  // The packing is in two fields, since older saves have just a seed.
+  seed: Seed,
+  is_packed_by_hand: Bool = false,
   pub readonly bottles: List<GuessBottle>,
   pub readonly heard: List<Crossing> = [],
   pub readonly was_helped: Bool = false,
@@ -35,20 +37,28 @@ pub Game is Json
 // Nor does one make a game by ear once the page has counted a crossing for it.
 spec fn follows(before: Game, after: Game) -> Bool {
   after.road == before.road
-    and after.seed == before.seed
+    and after.packing() == before.packing()
     and before.heard.all(crossing => after.heard.has(crossing))
     and (after.was_helped or not before.was_helped)
     and (before.is_by_ear or before.heard.is_empty() or not after.is_by_ear)
     and (identical(after, before) or not before.is_lifted)
 }
 
-pub fn Game.new(road: Road, seed: Seed, is_by_ear: Bool = false) -> Game {
-  claim result.road == road and result.seed == seed and result.is_by_ear == is_by_ear
+pub fn Game.new(road: Road, packing: Packing, is_by_ear: Bool = false) -> Game {
+  claim result.road == road and result.packing() == packing and result.is_by_ear == is_by_ear
   claim result.heard.is_empty() and not result.was_helped and not result.is_lifted
   claim result.written.size == 0
   claim every slot, bottle in result.bottles { bottle.id == slot and bottle.level is none }
 
-  Game { road, seed, is_by_ear, bottles: List.filled_by(road.slots, id => GuessBottle { id }) }
+  bottles = List.filled_by(road.slots, id => GuessBottle { id })
+  match packing {
+    :by_page(seed) => Game { road, seed, is_by_ear, bottles }
+    :by_hand(seed) => Game { road, seed, is_packed_by_hand: true, is_by_ear, bottles }
+  }
+}
+
+pub fn Game.packing(self) -> Packing {
+  if @is_packed_by_hand { :by_hand(@seed) } else { :by_page(@seed) }
 }
 
 // The player's guess, once every bottle has a level.

@@ -7,7 +7,7 @@ const only_two = Crossing { speed: 120, spacing: :close }
 const two_and_three = Crossing { speed: 150, spacing: :close }
 
 fn played(heard: [Crossing], guess: [Level]) -> Game {
-  var game = Game(:dairy, 0)
+  var game = Game(:dairy, :by_page(0))
   for crossing in heard { game.cross(crossing) }
   for id, level in guess { game.fill(id, level) }
   game
@@ -61,7 +61,7 @@ test "a game reads back from JSON, unless it has the wrong number of bottles" {
 }
 
 test "only a count that's been heard can be written, and only within its range" {
-  var game = Game(:dairy, 0, is_by_ear: true)
+  var game = Game(:dairy, :by_page(0), is_by_ear: true)
   game.cross(one_and_two)
   game.write(:bottles(1), 3)
   game.write(:clinks(one_and_two), 2)

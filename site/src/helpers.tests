@@ -30,7 +30,7 @@ pub fn fair_crates(road: Road) -> Set<List<Level>> {
 pub fn open_with(road: Road, crate: [Level]) -> BrowserTab {
   var seed = 0
   while pack(road, seed) != crate { seed += 1 }
-  open_game(Game(road, seed))
+  open_game(Game(road, :by_page(seed)))
 }
 
 pub fn open_game(game: Game) -> BrowserTab {

@@ -9,7 +9,7 @@ with test_tabs
 
 test "the ledger has a row for every crossing that there is, and fits any window" {
   set_time_limit(120s)
-  var played = Game(:night, 7, is_by_ear: each(false, true))
+  var played = Game(:night, :by_page(7), is_by_ear: each(false, true))
   for crossing in Road.night.crossings() { played.cross(crossing) }
   for count in true_counts(:night, pack(:night, 7), played.heard) {
     played.write(count.subject, count.number)

@@ -1,16 +1,33 @@
-// A link to a crate has a code such as "moor-4217", which gives its road and its seed.
-import ./packing { Seed }
+// A link to a crate has a code such as "moor-4217", which gives its road and its seed. For a crate
+// that was packed by hand, it's such as "moor-packed-316343".
+import ./packing { Packing, Seed, unpack }
 import ./road { Road }
 
-pub fn code_of(road: Road, seed: Seed) -> Text { "{road.name}-{seed}" }
-
-pub fn read_code(code: Str) -> (Road, Seed)? {
-  (name, some(number)) = code.cut('-') else return none
-  (try Road.from_name(name), try Seed.of(try number.to_int()))
+pub fn code_of(road: Road, packing: Packing) -> Text {
+  match packing {
+    :by_page(seed) => "{road.name}-{seed}"
+    :by_hand(seed) => "{road.name}-packed-{seed}"
+  }
 }
 
+pub fn read_code(code: Str) -> (Road, Packing)? {
+  (name, some(rest)) = code.cut('-') else return none
+  road = try Road.from_name(name)
+  number = rest.strip_prefix("packed-") else return (road, :by_page(try read_seed(rest)))
+  seed = try read_seed(number)
+  if unpack(road, seed) is none { none } else { (road, :by_hand(seed)) }
+}
+
+fn read_seed(number: Str) -> Seed? { Seed.of(try number.to_int()) }
+
 test "a code reads back" (road: Road, seed: Seed) {
-  expect read_code(code_of(road, seed)) == some((road, seed))
+  expect read_code(code_of(road, :by_page(seed))) == some((road, :by_page(seed)))
 }
 
 expect read_code(each("", "moor", "moor-", "moon-1", "moor--1", "moor-1000000", "moor-1-2")) is none
+expect read_code("moor-packed-316343") == some((Road.moor, Packing.by_hand(316_343)))
+
+// These have no number, a number that's cut short, another road's, and that of an unfair crate.
+expect read_code(
+  each("moor-packed-", "moor-packed-31634", "dairy-packed-316343", "moor-packed-295197")
+) is none

@@ -2,7 +2,7 @@
 import storage
 import ./counts { Subject }
 import ./game { Game }
-import ./packing { Seed, pack }
+import ./packing { Packing, Seed, crate_of }
 import ./progress { Progress }
 import ./road { Road }
 import ./shaking { Crossing, Level, Spacing, Speed }
@@ -18,12 +18,12 @@ task keep_first_seed {
   @first_seed.set(@drawn_seed)
 }
 
-live saved = storage.slot("progress", Progress { game: Game(:dairy, @first_seed.value) })
+live saved = storage.slot("progress", Progress { game: Game(:dairy, :by_page(@first_seed.value)) })
 
 pub live game = @saved.value.game
 pub live road = @game.road
-pub live seed = @game.seed
-pub live crate = pack(@road, @seed)
+pub live packing = @game.packing()
+pub live crate = crate_of(@road, @packing)
 pub live guess = @game.guess()
 pub live is_counting = @game.is_counting()
 pub live verdict = @game.verdict(@crate)
@@ -45,23 +45,25 @@ pub fn stars_on(road: Road) -> Int { @saved.value.stars_on(road) }
 
 pub fn has_good_ear_on(road: Road) -> Bool { @saved.value.good_ears.has(road) }
 
-pub fn go_to(road: Road) { go_to_or_start(road, new_seed(), @game.is_by_ear) }
+pub fn go_to(road: Road) { go_to_or_start(road, :by_page(new_seed()), @game.is_by_ear) }
 
-// The seed and the setting are used only if the road has no game yet.
-pub fn go_to_or_start(road: Road, seed: Seed, is_by_ear: Bool) {
-  @saved.change(it => it.go_to(road, seed, is_by_ear))
+// The packing and the setting are used only if the road has no game yet.
+pub fn go_to_or_start(road: Road, packing: Packing, is_by_ear: Bool) {
+  @saved.change(it => it.go_to(road, packing, is_by_ear))
 }
 
 // Goes to a road to play, so a crate that's already been opened there is replaced.
 pub fn move_on_to(road: Road) {
   was_by_ear = @game.is_by_ear
   go_to(road)
-  if @game.is_lifted { load_crate(new_seed(), was_by_ear) }
+  if @game.is_lifted { load_crate(:by_page(new_seed()), was_by_ear) }
 }
 
-pub fn repack() { load_crate(new_seed(), @game.is_by_ear) }
+pub fn repack() { load_crate(:by_page(new_seed()), @game.is_by_ear) }
 
-pub fn load_crate(next: Seed, is_by_ear: Bool) { _ = play((edit it) => it.repack(next, is_by_ear)) }
+pub fn load_crate(next: Packing, is_by_ear: Bool) {
+  _ = play((edit it) => it.repack(next, is_by_ear))
+}
 
 pub fn set_by_ear(is_on: Bool) { _ = play((edit it) => it.game.set_by_ear(is_on)) }
 

@@ -15,7 +15,7 @@ fn saved_game(tab: BrowserTab) -> Game? {
 
 test "a tab that has fallen behind catches up, and leaves the newer game alone" {
   tab = open_with(:dairy, [2, 1, 3])
-  var newer = Game(:orchard, 5)
+  var newer = Game(:orchard, :by_page(5))
   for id in 0..4 { newer.fill(id, 2) }
   match each("Lift the cloth", "New crate", "Drive over the grid", "Bottle 1, level 3", "Hint") {
     "Lift the cloth" => {
@@ -56,7 +56,7 @@ test "a yes to a question doesn't touch a game that another tab has swapped in" 
   fill_in(tab, [1])
   (button, yes) = each(("New crate", "Swap crates"), ("Hint", "Ask"))
   tab.click(button)
-  var newer = Game(:orchard, 5)
+  var newer = Game(:orchard, :by_page(5))
   newer.fill(0, 2)
   tab.store(:local, "progress", json.encode(Progress { game: newer }))
   tab.click(yes)

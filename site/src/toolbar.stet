@@ -33,7 +33,7 @@ action copy_link() {
 
   page = window.location.origin + window.location.pathname
   setting = if session.game.is_by_ear { "&by=ear" } else { "" }
-  address = "{page}?crate={link.code_of(session.road, session.seed)}{setting}"
+  address = "{page}?crate={link.code_of(session.road, session.packing)}{setting}"
   if await Clipboard.write(address) {
     toasts.show(
       "Link copied. A friend who opens it gets this crate, with the cloth on.",
@@ -49,14 +49,14 @@ task open_linked_crate {
   code = router.query("crate") else return
   is_by_ear = router.query("by") == "ear"
   router.replace("?")
-  (road, seed) = link.read_code(code) else {
+  (road, packing) = link.read_code(code) else {
     toasts.show("That link doesn't lead to a crate.", kind: :warning)
     return
   }
 
-  session.go_to_or_start(road, seed, is_by_ear)
-  if session.seed != seed and await may_abandon("Open the crate from this link?") {
-    session.load_crate(seed, is_by_ear)
+  session.go_to_or_start(road, packing, is_by_ear)
+  if session.packing != packing and await may_abandon("Open the crate from this link?") {
+    session.load_crate(packing, is_by_ear)
   }
 }
 

@@ -75,6 +75,11 @@ test "a link that's already been shared still leads to its crate" {
     ("moor-4217", "1 2 3 3 3"),
     ("ridge-999999", "5 3 5 4 5"),
     ("night-3", "5 4 3 2 3 5"),
+    ("dairy-packed-19720", "1 2 3"),
+    ("orchard-packed-25282", "4 1 1 3"),
+    ("moor-packed-316343", "2 4 1 3 3"),
+    ("ridge-packed-573675", "5 5 5 5 5"),
+    ("night-packed-467799", "2 5 1 4 4 3"),
   )
   tab = open_tab("/?crate={code}")
   fill_in(tab, List.filled(tab.count(css(".picker")), 1))
@@ -114,6 +119,20 @@ test "a link to the player's own crate keeps their game, even once its cloth is 
   expect tab.is_visible("That's the crate!")
 }
 
+test "a crate that's packed by hand isn't taken for the page's, with the same seed or bottles" {
+  // The packed crate is 2 3 1, and so is dairy-0.
+  (held, linked) = each(
+    ("dairy-768730", "dairy-packed-768730"),
+    ("dairy-packed-768730", "dairy-768730"),
+    ("dairy-0", "dairy-packed-768730"),
+  )
+  tab = open_tab("/?crate={held}")
+  set_off(tab, 90, "Close")
+  other = open_tab("/?crate={linked}")
+  other.click("Swap crates")
+  expect tab.count(css(".run")) == 0 and copy_link_in(tab).ends_with("/?crate={linked}")
+}
+
 test "a link keeps the setting that it was copied with, and an old link opens an ordinary game" {
   tab = open_by_ear("night-3")
   set_off(tab, 240, "Wide")
@@ -143,7 +162,8 @@ test "a link to a crate that's already held leaves its setting alone" {
 }
 
 test "a broken link says so" {
-  expect open_tab("/?crate=moon-1").is_visible("That link doesn't lead to a crate.")
+  expect open_tab("/?crate={each("moon-1", "moor-packed-1")}")
+    .is_visible("That link doesn't lead to a crate.")
 }
 
 test "the help's examples sound as their captions say" {

@@ -45,7 +45,8 @@ h1 { margin: 0; font-size: clamp(1.2rem, 4.6vw, 1.625rem) }
 
 /* In one column, the guess follows the traces, and the result follows the picture. */
 @media (max-width: 58rem) {
-  .page { max-width: 44rem; padding-inline: 0.625rem }
+  /* The room at the bottom lets Pack for a friend scroll clear of a toast. */
+  .page { max-width: 44rem; padding-inline: 0.625rem; padding-bottom: 7.5rem }
   .board { grid-template-columns: minmax(0, 1fr); gap: 0.75rem }
   .column { display: contents }
   .answer { order: 0 }

@@ -1,4 +1,5 @@
 // The player's own crate, which they fill to match the one under the cloth.
+import icons { Icon }
 import extra/sortable { Sortable }
 import widgets/dialog
 import ./bottle { Bottle }
@@ -8,6 +9,7 @@ import ./game { GuessBottle }
 import ./known
 import ./session
 import ./shaking { Level }
+import ./sharing
 import ./speaker
 import ./synth
 import ./words
@@ -96,7 +98,14 @@ pub view Guess() {
     >
       view row(bottle) { <LevelPicker bottle={bottle}/> }
     </Sortable>
-    <p id="advice" role="status">{advice()}</p>
+    // The bottles stand between this button and Lift the cloth, which can't be undone.
+    <footer>
+      <p id="advice" role="status">{advice()}</p>
+      <button class="small" on.click={sharing.pack_for_friend()}>
+        <Icon name={icons.gift}/>
+        "Pack for a friend"
+      </button>
+    </footer>
   </section>
 }
 

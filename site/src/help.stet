@@ -34,6 +34,10 @@ pub view Help(on.close) {
       <b>"To learn the sounds, "</b>
       "press the keys under the controls. There's one for each level and one for the clink. They're free, and change nothing."
     </p>
+    <p>
+      <b>"To set a friend a crate of your own, "</b>
+      "fill in every bottle of your guess and press Pack for a friend. It copies a link that puts those bottles under their cloth, as long as they can be worked out. It's free, and your own game stays as it is."
+    </p>
     <ByEar/>
     <button class="primary" on.click={on.close()}>"Got it"</button>
   </dialog.Dialog>

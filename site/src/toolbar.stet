@@ -1,5 +1,4 @@
-// The buttons at the top of the page, and the links that they make.
-import browser
+// The buttons at the top of the page, and the link that it may have been opened by.
 import icons { Icon }
 import router
 import widgets/dialog
@@ -7,6 +6,7 @@ import widgets/toasts
 import ./help { Help }
 import ./link
 import ./session
+import ./sharing
 import ./speaker
 
 // Asks first, if the player has started on the present crate and not finished.
@@ -26,22 +26,6 @@ action repack() {
   skip if running
 
   if await may_abandon("Pack a new crate?") { session.repack() }
-}
-
-action copy_link() {
-  skip if running
-
-  page = window.location.origin + window.location.pathname
-  setting = if session.game.is_by_ear { "&by=ear" } else { "" }
-  address = "{page}?crate={link.code_of(session.road, session.packing)}{setting}"
-  if await Clipboard.write(address) {
-    toasts.show(
-      "Link copied. A friend who opens it gets this crate, with the cloth on.",
-      kind: :success,
-    )
-  } else {
-    toasts.show("This crate is at {address}", duration: 0s)
-  }
 }
 
 // The code is taken out of the address, so that a reload doesn't bring back a finished crate.
@@ -65,7 +49,9 @@ pub view Toolbar() {
 
   <div class="tools">
     <Tool label="New crate" on.click={repack()}><Icon name={icons.refresh_cw}/></Tool>
-    <Tool label="Copy a link to this crate" on.click={copy_link()}><Icon name={icons.link}/></Tool>
+    <Tool label="Copy a link to this crate" on.click={sharing.copy_link()}>
+      <Icon name={icons.link}/>
+    </Tool>
     <Tool label="Mute" aria-pressed={speaker.is_muted} on.click={speaker.toggle_mute()}>
       <Icon name={if speaker.is_muted { icons.volume_x } else { icons.volume_2 }}/>
     </Tool>

@@ -1,0 +1,176 @@
+import test_tabs { BrowserTab, css, open_blank_tab, wait }
+import ./helpers { drive, fill_in, go_to, lanes, open_by_ear, rows, set_off, tally, write_row }
+import ./road { Road }
+import ./shaking { Level }
+
+with test_tabs
+
+// Each person has a browser of their own.
+fn open_as(person: Str, address: Str) -> BrowserTab {
+  tab = open_blank_tab(person)
+  tab.set_frame_rate(10)
+  tab.visit(address)
+  tab
+}
+
+fn link_from(tab: BrowserTab, button: Str) -> Text {
+  tab.click(button)
+  (_, some(query)) = (tab.copied() else "").cut('?') else panic("no link was copied")
+  "/?{query}"
+}
+
+fn packed_link(code: Str, guess: [Level]) -> Text {
+  tab = open_as("packer", "/?crate={code}")
+  fill_in(tab, guess)
+  link_from(tab, "Pack for a friend")
+}
+
+fn lift_with(tab: BrowserTab, guess: [Level]) {
+  fill_in(tab, guess)
+  tab.click("Lift the cloth")
+}
+
+fn uncovered(tab: BrowserTab) -> Text { tab.texts(css(".slot text")).join(" ") }
+
+fn stars(tab: BrowserTab) -> Int { tab.count(css("#verdict .won")) }
+
+fn toasts_in(tab: BrowserTab) -> Text { tab.texts(css(".toast")).join(" ") }
+
+test "a friend finds my guess under their cloth, and can win every star" {
+  link = packed_link("dairy-0", [1, 2, 3])
+  friend = open_as("friend", link)
+  expect uncovered(friend) == "" and friend.count(css(".mark :checked")) == 0
+  expect tally(friend) == "0 crossings, par 3 · 18 arrangements fit"
+  expect not friend.is_checked("By ear")
+  drive(friend, 90, "Close")
+  expect lanes(friend, "Crossing 1") == ["Level 1 1 bottle", "Level 2 1 bottle", "Clinks 1 pair"]
+  expect tally(friend) == "1 crossing, par 3 · 2 arrangements fit"
+  drive(friend, 150, "Close")
+  expect tally(friend) == "2 crossings, par 3 · only one arrangement fits"
+  lift_with(friend, [3, 2, 1])
+  expect stars(friend) == 3 and uncovered(friend) == "1 2 3"
+  expect friend.is_visible("Dairy Lane 3 of 3 stars")
+  friend.click("Another crate")
+  expect not link_from(friend, "Copy a link to this crate").contains("packed")
+}
+
+test "packing for a friend leaves my own game as it was" {
+  tab = open_as("packer", "/?crate=dairy-0")
+  drive(tab, 90, "Close")
+  fill_in(tab, [1, 2, 3])
+  saved = tab.stored(:local, "progress")
+  link = link_from(tab, "Pack for a friend")
+  expect toasts_in(tab).starts_with("Link copied. A friend who opens it gets the crate that you")
+  expect tally(open_as("friend", link)) == "0 crossings, par 3 · 18 arrangements fit"
+  for _ in 0..2 {
+    expect tab.stored(:local, "progress") == saved
+    expect rows(tab).size == 1 and tab.texts(css(".fit")) == ["1 clink"]
+    expect tab.texts(css(".mark:has(:checked)")) == ["1", "2", "3"]
+    tab.reload()
+  }
+
+  lift_with(tab, [2, 3, 1])
+  expect stars(tab) == 3
+}
+
+test "packing doesn't cut a crossing short" {
+  tab = open_as("packer", "/?crate=dairy-0")
+  fill_in(tab, [1, 2, 3])
+  set_off(tab, 90, "Close")
+  tab.click("Pack for a friend")
+  expect tally(tab) == "1 crossing, par 3 · 18 arrangements fit"
+  wait(6s)
+  expect tally(tab) == "1 crossing, par 3 · only one arrangement fits"
+}
+
+test "a friend's game is saved, and Copy a link passes its crate on" {
+  friend = open_as("friend", packed_link("orchard-0", [4, 1, 1, 3]))
+  drive(friend, 90, "Close")
+  for _ in 0..2 {
+    expect lanes(friend, "Crossing 1") == ["Level 1 2 bottles", "Level 2 none", "Clinks 1 pair"]
+    expect tally(friend) == "1 crossing, par 4 · 7 arrangements fit"
+    friend.reload()
+    go_to(friend, "Moor Road")
+    go_to(friend, "Orchard Track")
+  }
+
+  third = open_as("third", link_from(friend, "Copy a link to this crate"))
+  expect rows(third).is_empty()
+  lift_with(third, [1, 1, 1, 1])
+  expect uncovered(third) == "4 1 1 3"
+}
+
+test "the link keeps By ear, and has neither my counts nor the levels" {
+  tab = open_by_ear("night-3")
+  set_off(tab, 240, "Wide")
+  write_row(tab, 1, "0 1 2 2")
+  fill_in(tab, [2, 5, 1, 4, 4, 3])
+  link = link_from(tab, "Pack for a friend")
+  expect link == "/?crate=night-packed-467799&by=ear"
+  friend = open_as("friend", link)
+  expect friend.is_checked("By ear") and rows(friend).is_empty()
+  set_off(friend, 240, "Wide")
+  expect helpers.written_row(friend, 1) == "? ? ? ?"
+  write_row(friend, 1, "1 1 1 0")
+  expect tally(friend) == "1 crossing, par 7 · 96 arrangements fit"
+  lift_with(friend, [2, 5, 1, 4, 4, 3])
+  expect stars(friend) == 1 and friend.is_visible("4 of 4 counts right")
+}
+
+test "the link asks before it replaces a game, and not once that game is its own" {
+  link = packed_link("moor-0", [2, 4, 1, 3, 3])
+  friend = open_as("friend", "/?crate=moor-1")
+  drive(friend, 90, "Close")
+  saved = friend.stored(:local, "progress")
+  friend.visit(link)
+  friend.click("Cancel")
+  expect friend.stored(:local, "progress") == saved
+  friend.visit(link)
+  friend.click("Swap crates")
+  drive(friend, 150, "Close")
+  for _ in 0..2 {
+    expect lanes(friend, "Crossing 1") == ["Level 2 1 bottle", "Level 3 2 bottles", "Clinks 1 pair"]
+    expect tally(friend) == "1 crossing, par 5 · 36 arrangements fit"
+    friend.visit(link)
+    expect friend.count(css("dialog")) == 0
+  }
+}
+
+test "bottles are packed where they've been moved to, even if they're all alike" {
+  tab = open_as("packer", "/?crate=dairy-0")
+  (guess, moved) = each<(List<Level>, Str)>(([1, 2, 3], "2 1 3"), ([2, 2, 2], "2 2 2"))
+  fill_in(tab, guess)
+  tab.press_in("Move Bottle 1", "space")
+  tab.press("right")
+  tab.press("space")
+  friend = open_as("friend", link_from(tab, "Pack for a friend"))
+  lift_with(friend, [1, 1, 1])
+  expect uncovered(friend) == moved
+}
+
+test "with an empty bottle or an unfair crate, the page says why and copies nothing" {
+  (code, guess, reason) = each<(Str, List<Level>, Str)>(
+    ("dairy-0", [], "still empty"),
+    ("dairy-0", [1, 2], "still empty"),
+    ("moor-0", [1, 2, 3, 1, 4], "sounds the same on every crossing"),
+  )
+  tab = open_as("packer", "/?crate={code}")
+  fill_in(tab, guess)
+  tab.set_clipboard("a shopping list")
+  saved = tab.stored(:local, "progress")
+  tab.click("Pack for a friend")
+  expect toasts_in(tab).starts_with("No link was copied.") and toasts_in(tab).contains(reason)
+  expect tab.copied() == "a shopping list" and tab.stored(:local, "progress") == saved
+}
+
+test "on every road and at any width, the bottles stand between the button and Lift the cloth" {
+  tab = open_as("packer", "/")
+  for road in Road.all {
+    go_to(tab, road.title)
+    for width in [320, 481, 929, 1280] {
+      tab.resize(width, 740)
+      gap = tab.bounding_box("Pack for a friend").y - tab.bounding_box("Lift the cloth").y
+      expect gap > 200.0 and not tab.overflows_horizontally(css("html, .guess"))
+    }
+  }
+}

@@ -1,0 +1,20 @@
+#!/usr/bin/env python3
+"""Checks that the page shows a link that the browser won't copy. A page test can't refuse one."""
+import sys
+
+sys.dont_write_bytecode = True
+from chromium import open_browser
+
+BUTTONS = [("Pack for a friend", "night-packed-467799"), ("Copy a link to this crate", "night-3")]
+TOAST = "document.querySelector('.toast')"
+
+with open_browser() as browser:
+    for button, code in BUTTONS:
+        with browser.tab("/?crate=night-3", "locked_clipboard.js") as run:
+            run("player.arrive()")
+            for slot, level in enumerate("251443", 1):
+                run(f"player.click('Bottle {slot}, level {level}')")
+            run(f"player.click('{button}').then(() => player.until(() => {TOAST}))")
+            shown = run(f"{TOAST}.textContent")
+            assert f"This crate is at {browser.origin}/?crate={code}" in shown, shown
+            print(f"{button} shows its address.")

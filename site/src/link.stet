@@ -1,7 +1,8 @@
 // A link to a crate has a code such as "moor-4217", which gives its road and its seed. For a crate
 // that was packed by hand, it's such as "moor-packed-316343".
-import ./packing { Packing, Seed, unpack }
+import ./packing { Packing, Seed, crate_of, pack_by_hand, unpack }
 import ./road { Road }
+import ./shaking { Level }
 
 pub fn code_of(road: Road, packing: Packing) -> Text {
   match packing {
@@ -19,6 +20,23 @@ pub fn read_code(code: Str) -> (Road, Packing)? {
 }
 
 fn read_seed(number: Str) -> Seed? { Seed.of(try number.to_int()) }
+
+// The code for a crate that's packed by hand opens those bottles, in that order, on that road.
+pub proof fn a_friend_gets_what_was_packed(road: Road, crate: [Level]) {
+  require road.allows(crate)
+
+  claim if pack_by_hand(road, crate) is some(packing) {
+    read_code(code_of(road, packing)) == some((road, packing)) and crate_of(road, packing) == crate
+  }
+
+  if pack_by_hand(road, crate) is some(:by_hand(seed)) {
+    rest = "packed-{seed}"
+    prove code_of(road, :by_hand(seed)).cut('-') == (road.name, some(rest[..]))
+    prove rest.strip_prefix("packed-") == some("{seed}"[..])
+    prove read_seed("{seed}") == seed
+    prove Road.from_name(road.name) == road
+  }
+}
 
 test "a code reads back" (road: Road, seed: Seed) {
   expect read_code(code_of(road, :by_page(seed))) == some((road, :by_page(seed)))

@@ -56,19 +56,63 @@ pub type Packing = by_page(Seed) | by_hand(Seed)
 fn disguise(crate: [Level]) -> Seed { as_number(crate) * 618_036 % 999_983 }
 
 fn as_number(crate: [Level]) -> Int {
+  require crate.size <= 6
+
+  claim 0 <= result <= [0, 5, 55, 555, 5555, 55_555, 555_555][crate.size]
+
   last = crate.last() else return 0
   as_number(crate[..crate.size - 1]) * 10 + last
+}
+
+// No two crates of a size share a seed.
+proof fn disguises_differ(a: [Level], b: [Level]) {
+  require a.size == b.size and a.size <= 6
+
+  claim if disguise(a) == disguise(b) { a == b }
+
+  numbers_differ(a, b)
+  scrambling_can_be_undone(as_number(a))
+  scrambling_can_be_undone(as_number(b))
+}
+
+proof fn scrambling_can_be_undone(number: Int) {
+  require 0 <= number < 999_983
+
+  claim number * 618_036 % 999_983 * 422_863 % 999_983 == number
+}
+
+proof fn numbers_differ(a: [Level], b: [Level]) {
+  require a.size == b.size and a.size <= 6
+
+  claim if as_number(a) == as_number(b) { a == b }
+
+  if a.size > 0 { numbers_differ(a[..a.size - 1], b[..b.size - 1]) }
 }
 
 // Packs just these bottles, unless nobody could work them out. They may be all alike.
 pub fn pack_by_hand(road: Road, crate: [Level]) -> Packing? {
   require road.allows(crate)
 
+  claim (result is none) == not is_distinguishable(road, crate)
+  claim if result is some(packing) {
+    packing is :by_hand(seed) and unpack(road, seed) == crate.list()
+  }
+
+  claim if result is some(packing) { crate_of(road, packing) == crate }
+
+  prove every row: List<Level> {
+    if road.allows(row) and disguise(row) == disguise(crate) { row == crate }
+  } by {
+    if road.allows(row) { disguises_differ(row, crate) }
+  }
+
   if has_twin(road, crate) { none } else { :by_hand(disguise(crate)) }
 }
 
 // The crate that was packed by hand to get this seed. Most seeds have none.
 pub fn unpack(road: Road, seed: Seed) -> List<Level>? {
+  claim if result is some(crate) { road.allows(crate) and is_distinguishable(road, crate) }
+
   crate = try road.arrangements().first_where(row => disguise(row) == seed)
   if has_twin(road, crate) { none } else { crate }
 }
@@ -76,6 +120,10 @@ pub fn unpack(road: Road, seed: Seed) -> List<Level>? {
 // What's under the cloth. Only an edited save can have a seed that doesn't unpack, and then its
 // crate is repacked, as any unfair one is.
 pub fn crate_of(road: Road, packing: Packing) -> List<Level> {
+  claim road.allows(result)
+  claim is_distinguishable(road, result)
+  claim if packing is :by_page(seed) { result == pack(road, seed) }
+
   match packing {
     :by_page(seed) => pack(road, seed)
     :by_hand(seed) => unpack(road, seed) else pack(road, seed)

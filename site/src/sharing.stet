@@ -17,6 +17,10 @@ pub action copy_link() {
 pub action pack_for_friend() {
   skip if running
 
+  // Nothing is saved, and the clipboard is left alone unless there's a crate to send.
+  claim never uses Storage.set
+  claim before Clipboard.write(_) { pack_by_hand returned some(_) }
+
   guess = session.guess else return refuse(empty_bottle)
   packing = pack_by_hand(session.road, guess) else return refuse(unfair_crate)
   await offer_link(packing, "the crate that you packed")

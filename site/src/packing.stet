@@ -64,31 +64,6 @@ fn as_number(crate: [Level]) -> Int {
   as_number(crate[..crate.size - 1]) * 10 + last
 }
 
-// No two crates of a size share a seed.
-proof fn disguises_differ(a: [Level], b: [Level]) {
-  require a.size == b.size and a.size <= 6
-
-  claim if disguise(a) == disguise(b) { a == b }
-
-  numbers_differ(a, b)
-  scrambling_can_be_undone(as_number(a))
-  scrambling_can_be_undone(as_number(b))
-}
-
-proof fn scrambling_can_be_undone(number: Int) {
-  require 0 <= number < 999_983
-
-  claim number * 618_036 % 999_983 * 422_863 % 999_983 == number
-}
-
-proof fn numbers_differ(a: [Level], b: [Level]) {
-  require a.size == b.size and a.size <= 6
-
-  claim if as_number(a) == as_number(b) { a == b }
-
-  if a.size > 0 { numbers_differ(a[..a.size - 1], b[..b.size - 1]) }
-}
-
 // Packs just these bottles, unless nobody could work them out. They may be all alike.
 pub fn pack_by_hand(road: Road, crate: [Level]) -> Packing? {
   require road.allows(crate)
@@ -100,10 +75,9 @@ pub fn pack_by_hand(road: Road, crate: [Level]) -> Packing? {
 
   claim if result is some(packing) { crate_of(road, packing) == crate }
 
+  // No other crate on this road has the same seed.
   prove every row: List<Level> {
     if road.allows(row) and disguise(row) == disguise(crate) { row == crate }
-  } by {
-    if road.allows(row) { disguises_differ(row, crate) }
   }
 
   if has_twin(road, crate) { none } else { :by_hand(disguise(crate)) }

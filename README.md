@@ -25,8 +25,9 @@ It's written in Stet, whose pages are experimental. It has been tried only in Ch
    for doing that within par and without a hint.
 
 The five roads go from 3 bottles and 3 levels to 6 bottles and 5 levels. Each road's game and best
-stars are saved in the browser, and a link gives a friend the same crate. To learn the sounds,
-there's a key for each of the road's levels and one for the clink. They're free, and change nothing.
+stars are saved in the browser, and a link gives a friend the same crate, or one that you've packed.
+To learn the sounds, there's a key for each of the road's levels and one for the clink. They're
+free, and change nothing.
 
 ## Playing by ear
 
@@ -74,12 +75,16 @@ there's a key for each of the road's levels and one for the clink. They're free,
 ## Limits
 
 - **Thrifty can take luck** on the last two roads. By a one-off search, the best method that goes
-  only by what's been heard misses par on 6 of Ridge Pass's 2,200 crates, and on 20 of Night Run's
-  7,000. On the other roads, a method that always makes par exists.
+  only by what's been heard misses par on 6 of Ridge Pass's 2,205 crates, and on 20 of Night Run's
+  7,005. On the other roads, a method that always makes par exists.
 - **A crate that's been seen can win stars again,** and Good Ear too. A player can lift the cloth,
-  take another crate, and open the first one's link to play it afresh, knowing the answer.
+  take another crate, and open the first one's link to play it afresh, knowing the answer. They can
+  also open a link that they packed themselves.
 - **Certain counts crates that are never packed,** as does the number of arrangements, since the
-  page doesn't tell the player which those are.
+  page doesn't list them. A player can learn that their guess is one, when Pack for a friend refuses
+  it, but that doesn't make them Certain.
+- **A build from before Pack for a friend** calls its links broken. If it opens a save that has such
+  a crate, it puts one of its own under the cloth, and its next save keeps that one.
 - **A damaged save starts afresh.** If any part of it can't be read, every road, star and badge
   goes, with no notice. The old text stays in the browser, under "progress.unread" after the next
   move.
@@ -95,8 +100,14 @@ These are proved, for every input:
 - **Every slot holds one bottle,** at one of the road's whole-numbered levels.
 - **Every crate can be worked out.** For each other arrangement but its mirror image, a crossing on
   offer gives a different reading. The packer checks that on each try and repacks until it holds,
-  and the check is proved right. That the repacking ends, and that each road has plenty of such
-  crates, is only tested.
+  and the check is proved right. The same check covers a crate that's packed by hand, whatever a
+  link or a save says. That the repacking ends, and that each road has plenty of such crates, is
+  only tested.
+- **A whole guess can be packed for a friend exactly if it can be worked out,** and its link's code
+  opens those bottles, in that order, on that road. That the button hands over the guess, and puts
+  that code and the By ear setting in the address, is only tested.
+- **Pack for a friend saves nothing,** and writes to the clipboard only once it has packed a crate.
+  That it says why when it can't, and doesn't stop the truck, is only tested.
 - **A guess is accepted exactly if it's the crate or its mirror image.** So once every crossing has
   been made, a guess that fits them all can't be refused.
 - **Each star is given exactly when it's earned.** Certain is for a right guess when no other
@@ -147,6 +158,8 @@ These are tested on every case:
   pitches. No person's ear has been tried.
 - **Par is within reach.** Every crate that can be packed has a set of crossings, no more than par,
   that makes it certain. Finding them can take luck (see Limits).
+- **The number in a packed crate's link never spells out its levels,** forward or backward, even
+  with other digits between them.
 - **Each crossing shakes the levels that it always has,** and each road's controls reach just the
   speeds and spacings that the packer counted on.
 
@@ -164,7 +177,10 @@ These are tested on examples:
 - **The page fits from 320 pixels wide,** with Night Run's 45 crossings in the ledger, by ear or
   not.
 - **A link or a saved game always means the same crate.** Twelve seeds on each road are pinned,
-  along with a link to each road and a game as the first version saved it.
+  along with a link to each road and a game as the first version saved it. So are a link on each
+  road, and a save, for crates that were packed by hand.
+- **If the browser won't copy a link, the page shows it.** test/locked_clipboard.py tries both
+  buttons.
 - **A player who shares a crate keeps it,** even if it's their first and they've made no move.
 - **A guess that a crossing rules out gets a warning,** even if the truck hasn't stopped yet.
   Pressing Lift the cloth cuts the run short and draws its whole trace.
@@ -194,7 +210,7 @@ test/chromium.py, and put the helpers in test/in_page into it.
 |-|-|
 | Rules | shaking, crate, road, packing, counts, deduction, fit, game, progress, link |
 | Sound and timing | score, synth, cues, motion |
-| State | session, driving, known, speaker |
+| State | session, driving, known, sharing, speaker |
 | The picture | scene, landscape, truck, cargo, bottle |
 | The panels | app, toolbar, controls, dial, listening, logbook, trace, ledger, count_field, guess, verdict, help, words |
 

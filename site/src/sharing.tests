@@ -117,6 +117,18 @@ test "the link keeps By ear, and has neither my counts nor the levels" {
   expect stars(friend) == 1 and friend.is_visible("4 of 4 counts right")
 }
 
+test "a friend can take a hint and win Good Ear, even on bottles that are all alike" {
+  friend = open_as("friend", packed_link("dairy-0", [2, 2, 2]))
+  friend.click("By ear")
+  friend.click("Hint")
+  friend.click("Ask")
+  expect friend.value("Speed") == "150"
+  friend.click("Drive over the grid")
+  write_row(friend, 1, "0 3 2")
+  lift_with(friend, [2, 2, 2])
+  expect stars(friend) == 2 and friend.is_visible("Dairy Lane 2 of 3 stars Good Ear")
+}
+
 test "the link asks before it replaces a game, and not once that game is its own" {
   link = packed_link("moor-0", [2, 4, 1, 3, 3])
   friend = open_as("friend", "/?crate=moor-1")

@@ -69,8 +69,8 @@ free, and change nothing.
 - **Your friend's game is like any other,** and Copy a link passes the same crate on. Their next new
   crate is packed by the page.
 - **The same bottles on the same road are the same crate, whoever packed them by hand.** One that
-  the page packed always counts as another, so opening your own link can't tell you whether your
-  guess is right.
+  the page packed always counts as another. So opening your own link can't tell you whether you've
+  guessed the page's crate, though it can for a friend's.
 
 ## Limits
 
@@ -91,65 +91,78 @@ free, and change nothing.
 
 ## The rules, and how they're kept
 
-These are proved, for every input:
+A rule that's proved holds for every input. The proofs cover the rules and not the page around them.
+That the page hands them the right crate, guess, crossings and counts, and shows, sounds and saves
+their answers, is only tested. Any other gap is named beside its rule.
 
-- **Each level rattles most at its own rate,** and no two levels share one. How far from that rate a
-  level still shakes, and that its sound follows its shaking, are only tested.
-- **Only adjacent bottles clink, and only when both are shaking.** A crossing's reading has exactly
-  those clinks, and exactly the bottles that it shakes.
+### Proved about crates
+
 - **Every slot holds one bottle,** at one of the road's whole-numbered levels.
-- **Every crate can be worked out.** For each other arrangement but its mirror image, a crossing on
-  offer gives a different reading. The packer checks that on each try and repacks until it holds,
-  and the check is proved right. The same check covers a crate that's packed by hand, whatever a
-  link or a save says. That the repacking ends, and that each road has plenty of such crates, is
-  only tested.
-- **A whole guess can be packed for a friend exactly if it can be worked out,** and its link's code
-  opens those bottles, in that order, on that road. That the button hands over the guess, and puts
-  that code and the By ear setting in the address, is only tested.
-- **Pack for a friend saves nothing,** and writes to the clipboard only once it has packed a crate.
-  That it says why when it can't, and doesn't stop the truck, is only tested.
-- **A guess is accepted exactly if it's the crate or its mirror image.** So once every crossing has
-  been made, a guess that fits them all can't be refused.
-- **Each star is given exactly when it's earned.** Certain is for a right guess when no other
-  arrangement fits the crossings made. Thrifty is for Certain within par and with no hint. So a
-  lucky guess wins one star at most.
-- **Good Ear is given exactly when it's earned:** for Certain, by ear, with every count as the
-  crate's readings have it. Lifting the cloth, changing roads and taking a new crate never remove
-  it. The marks on each count, and their sum, are only tested.
-- **The switch keeps its rules.** It's free until the first crossing, and then only goes off. No
-  move makes an ordinary game with a crossing into one by ear. That the page asks first, and which
-  setting a new game gets, are only tested.
-- **Writing a count changes that count alone.** It's taken exactly if the game is by ear and under
-  the cloth, the count belongs to a crossing made, and the number is in range.
-- **By ear and under the cloth, the counts that the advice goes by don't depend on the crate.** The
-  number of arrangements, the fits and the hint are never given the crate, but only those counts.
-  That the rest of the page shows nothing of it is only tested.
-- **With every count right, they're the counts that an ordinary game goes by,** so the advice is the
-  same. Those rule out just the arrangements that would have sounded different.
-- **A row fits exactly if all its counts are written and match the guess.** It rules the guess out
-  exactly if a written one doesn't match.
+- **Each level rattles most at its own rate,** and no two levels share one. How far from that rate a
+  level still shakes is only tested.
+- **Only adjacent bottles clink, and only when both are shaking.** A crossing counts every such
+  pair, and every bottle that it shakes.
+- **Every crate can be worked out,** whoever packed it, and whatever a link or a save says. For each
+  other arrangement but its mirror image, some crossing on that road tells the two apart. The page
+  checks each crate and repacks until one passes, and that check is proved right. That the repacking
+  ends, and that each road has plenty of such crates, is only tested.
+- **A full guess can be packed for a friend exactly if it can be worked out.** The code in its link
+  opens those bottles, in that order, on that road. The rest of the link, with its By ear setting,
+  is only tested.
+- **Pack for a friend changes nothing that's saved,** and leaves the clipboard alone unless it has
+  packed a crate.
+
+### Proved about moves
+
 - **Each move changes only what it should.** A new crossing is added once. Filling sets one bottle's
-  level, and moving a bottle shifts only those in between. No move swaps the crate or takes back a
-  crossing or a hint, and none changes a game whose cloth is off.
-- **No road's game or stars are lost to another's.** Changing roads keeps every game as it was, and
-  a new crate replaces only the present one. Lifting the cloth scores the guess against that game's
-  own crate, and keeps the better of those stars and the road's best.
-- **A game counts as under way exactly if it has a crossing or a filled bottle, and its cloth is
-  on.** That the page asks before it throws such a game away is only tested.
-- **The hint, the count of arrangements and a guess's fit give nothing away.** Each is the same for
-  any two crates that have sounded alike so far. That the count is right is only tested.
+  level, and moving a bottle shifts only those in between. No move swaps the crate, takes back a
+  crossing or a hint, or changes a game whose cloth is off.
+- **By ear can be switched either way until the first crossing, and then only off.** Which setting a
+  new game gets is only tested.
+- **Writing a count changes that count alone.** It's accepted exactly if the game is by ear, the
+  cloth is on, the count belongs to a crossing that you've made, and the number is in range.
+- **Changing roads keeps every game as it was,** and a new crate replaces only the present one.
+- **A game is under way exactly if its cloth is on, and it has a crossing or a filled bottle.** That
+  the page asks before it throws such a game away is only tested.
+
+### Proved about winning
+
+- **A guess is right exactly if it's the crate or its mirror image.** So once you've made every
+  crossing, a guess that fits them all is right.
+- **Each star is given exactly when it's earned.** Right is for a right guess. Certain also needs
+  your crossings to have left no other arrangement, so a lucky guess wins one star at most. Thrifty
+  is for Certain within par, the road's allowance of crossings, and with no hint. That taking a hint
+  is recorded, and that the free answers aren't, is only tested.
+- **Good Ear is given exactly when it's earned:** for Certain, by ear, with every count right. The
+  result's marks on each count, and their sum, are only tested.
+- **Each road keeps its best stars and its Good Ear.** A worse game, a new crate or a change of road
+  never takes them away, and a game wins them for its own road alone.
+
+### Proved about advice
+
+The advice is the number of arrangements left, the hint, and whether your guess fits each row of the
+ledger, which is the table of your crossings. It's all worked out from counts of bottles and clinks.
+A game by ear goes by the counts that you wrote, even blank or wrong ones, but that's only tested.
+
+- **The advice gives nothing away.** It's the same for any two crates that have sounded alike so
+  far. By ear and with the cloth on, it doesn't depend on the crate at all.
+- **With every count right, a game by ear gets an ordinary game's advice.**
+- **Right counts rule out just the arrangements that would have sounded different.** Counting those
+  that are left is only tested.
+- **A guess fits a row exactly if it matches all of that row's counts, and none is blank.** It's
+  ruled out exactly if it differs from one that isn't blank.
 - **The hint suggests a crossing exactly if no count is blank and some crossing could narrow the
-  arrangements left,** and it's one on offer. In an ordinary game, that's exactly while another
-  arrangement still fits. That it's a useful one, and that the other answers are free, is only
-  tested.
+  arrangements left.** In an ordinary game, that's until only one is left. The controls can always
+  be set to that crossing, but that it's a useful one is only tested.
 - **The crossing that's offered after a wrong guess tells it from the crate.** Finding such a
   crossing for every wrong guess is only tested.
 
-The proofs stop at those rules. That the page hands them the right crate and crossings, and shows
-and saves their answers, is only tested. The compiler checks that every call to the speaker goes by
-way of the mute check. A saved game is checked as it's read, and if it doesn't suit its road, the
-page starts afresh. That check misses some edits by hand, such as two bottles with one id, and New
-crate clears those. A browser that's killed can lose its last minute of saves.
+### Checked or tested
+
+The compiler checks that every sound goes by way of the mute check. A saved game is checked as it's
+read, and if it doesn't suit its road, the page starts afresh. That check misses some edits by hand,
+such as two bottles with one id, and New crate clears those. A browser that's killed can lose its
+last minute of saves.
 
 These are tested on every case:
 

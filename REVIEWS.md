@@ -1,5 +1,58 @@
 # Reviews
 
+## 2027-01-08, of 7f73d86 (a second look)
+
+I looked where the review below didn't, and found one small bug. That review's bug is still open,
+since no code has changed. All of this was in headless Chromium on Linux, and I didn't listen to it.
+
+### What I tried
+
+- 832 crates that the page packed, on the release build, following the hints to the end. By a model
+  of my own, each crate was fair, each hint ruled something out, and each number of arrangements was
+  right.
+- 1,245 random steps by mouse, touch and keys, ordinary and by ear, through 76 finished games. After
+  each, the guess and the written counts on screen matched the save, and no star was lost.
+- Writing counts with a mouse and a keyboard together, holding Enter down on Lift the cloth and New
+  crate, and changing roads at top speed or with a bottle picked up.
+- Storage that fills up during a game, which the page reports, or is cleared. Also Back, with and
+  without the browser's page cache, a tab frozen during a run, and a browser that's killed.
+- Night Run on a processor slowed six times, where no pause was over 0.7 s, and 300 runs cut short.
+- Dark mode, high contrast, and a phone held either way up.
+
+### Bug
+
+**After a count is clicked, typing along with the sound writes the first number, and Delete does
+nothing.**
+
+- **Input:** Open `?crate=night-3&by=ear`, and drive at 4.2 m/s, Wide, which has five clinks. Click
+  the Clinks count, which opens its list. Type 1, 2, 3, 4, 5 at the pace of the clinks, 0.32 s
+  apart, and click elsewhere. Then click the count again, press Delete, and click elsewhere.
+- **Right answer:** The count is 5, and then blank. README.md and How to play both say "Pick a
+  number or type it", and to press Delete to clear it. The same keys do give 5 and then a blank if
+  the count has the focus and its list is closed, as after Tab.
+- **What it did:** It saved 1, and said "818 arrangements fit", which leaves out the real crate.
+  After Delete, the count was still 1. It's the same for a level's count, and with Enter in place of
+  the click elsewhere. A single digit works, as do two that are 1.5 s apart.
+
+### For the owner to decide
+
+1. **Another page on the same site can wipe the stars, and lose its own data.** README.md says that
+   the site works in any folder, but every folder shares the storage key "progress". I put
+   `{"lesson":12}` there, as another app might, and opening `?crate=dairy-0` moved it to
+   "progress.unread". I won a star and wrote the other app's value again, and the star was gone.
+2. **In high contrast, every road seems to have three stars.** With forced colors, a new player's
+   tabs each show ★★★ in solid white or black, just as won stars do. Only the chosen tab tells them
+   apart.
+3. **A game by ear doesn't say when the browser has no Web Audio.** With `AudioContext` taken away,
+   a crossing is silent and blank, and still counts toward par. Only Mute gets a notice.
+
+README.md names these gaps, and the review below didn't try them.
+
+4. **A killed browser loses a game that was just won.** Three stars were gone when I killed it 1 or
+   10 seconds after the cloth came off, and were kept after 70.
+5. **A lost game can be played again for three stars.** On dairy-0, guess 1 1 1, press Another
+   crate, and open the link again. One crossing and 2 3 1 win them all.
+
 ## 2027-01-08, of 087b815 (Pack for a friend)
 
 I found one bug. All of this was on the built page in headless Chromium, and I didn't listen to it.

@@ -1,5 +1,7 @@
 import test_tabs { BrowserTab, css, open_tab, wait }
-import ./helpers { drive, fill_in, go_to, open_with, set_off }
+import ./helpers {
+  drive, fill_in, go_to, lift_with, link_from, open_as, open_with, set_off, stars, uncovered,
+}
 import ./road { Road }
 
 with test_tabs
@@ -96,4 +98,55 @@ test "on every road, the arrow keys go from mark to mark the way that they point
 
     expect tab.is_checked("Bottle 1, level 1")
   }
+}
+
+// The guess from left to right. A bottle that's held is drawn away from its place in the markup.
+fn shown_guess(tab: BrowserTab) -> Text {
+  wait(1s)
+  marks = css(".mark:has(:checked)")
+  (levels, boxes) = (tab.texts(marks), tab.bounding_boxes(marks))
+  List
+    .filled_by(levels.size, at => at)
+    .sorted_by(at => boxes[at].x.to_int_clamped(0, 9999))
+    .map(at => levels[at])
+    .join(" ")
+}
+
+// Fills in 1 2 3, and takes the first bottle to the far end without putting it down.
+fn hold_last(tab: BrowserTab) {
+  fill_in(tab, [1, 2, 3])
+  tab.click("Move Bottle 1")
+  tab.press("right")
+  tab.press("right")
+  expect shown_guess(tab) == "2 3 1"
+}
+
+test "Lift the cloth judges a bottle that's still held where it's shown" {
+  tab = open_as("player", "/?crate=dairy-0")
+  drive(tab, 90, "Close")
+  hold_last(tab)
+  tab.click("Lift the cloth")
+  expect tab.count(css("dialog")) == 0
+  expect tab.texts(css("figure")) == ["Under the cloth 2 3 1", "Your guess 2 3 1"]
+  expect stars(tab) == 3
+}
+
+test "a held bottle is packed, test-driven and kept where it's shown, unless Escape puts it back" {
+  set_time_limit(120s)
+  tab = open_as("player", "/?crate=dairy-0")
+  hold_last(tab)
+  (escapes, guess) = each((false, "2 3 1"), (true, "1 2 3"))
+  if escapes { tab.press("escape") }
+  if each("Pack for a friend", "Test-drive my guess") == "Pack for a friend" {
+    friend = open_as("friend", link_from(tab, "Pack for a friend"))
+    lift_with(friend, [1, 1, 1])
+    expect uncovered(friend) == guess
+  } else {
+    tab.click("Test-drive my guess")
+    expect uncovered(tab) == guess
+  }
+
+  expect shown_guess(tab) == guess
+  tab.reload()
+  expect shown_guess(tab) == guess
 }

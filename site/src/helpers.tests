@@ -92,3 +92,26 @@ fn count_fields(tab: BrowserTab, crossing: Int) -> List<Text> {
   levels = Road.night.all_levels().map(level => "Level {level} bottles, crossing {crossing}")
   levels.filter(label => tab.is_visible(label)) + ["Clinks, crossing {crossing}"]
 }
+
+// Each person has a browser of their own.
+pub fn open_as(person: Str, address: Str) -> BrowserTab {
+  tab = open_blank_tab(person)
+  tab.set_frame_rate(10)
+  tab.visit(address)
+  tab
+}
+
+pub fn link_from(tab: BrowserTab, button: Str) -> Text {
+  tab.click(button)
+  (_, some(query)) = (tab.copied() else "").cut('?') else panic("no link was copied")
+  "/?{query}"
+}
+
+pub fn lift_with(tab: BrowserTab, guess: [Level]) {
+  fill_in(tab, guess)
+  tab.click("Lift the cloth")
+}
+
+pub fn uncovered(tab: BrowserTab) -> Text { tab.texts(css(".slot text")).join(" ") }
+
+pub fn stars(tab: BrowserTab) -> Int { tab.count(css("#verdict .won")) }

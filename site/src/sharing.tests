@@ -1,38 +1,18 @@
-import test_tabs { BrowserTab, css, open_blank_tab, wait }
-import ./helpers { drive, fill_in, go_to, lanes, open_by_ear, rows, set_off, tally, write_row }
+import test_tabs { BrowserTab, css, wait }
+import ./helpers {
+  drive, fill_in, go_to, lanes, lift_with, link_from, open_as, open_by_ear, rows, set_off, stars,
+  tally, uncovered, write_row,
+}
 import ./road { Road }
 import ./shaking { Level }
 
 with test_tabs
-
-// Each person has a browser of their own.
-fn open_as(person: Str, address: Str) -> BrowserTab {
-  tab = open_blank_tab(person)
-  tab.set_frame_rate(10)
-  tab.visit(address)
-  tab
-}
-
-fn link_from(tab: BrowserTab, button: Str) -> Text {
-  tab.click(button)
-  (_, some(query)) = (tab.copied() else "").cut('?') else panic("no link was copied")
-  "/?{query}"
-}
 
 fn packed_link(code: Str, guess: [Level]) -> Text {
   tab = open_as("packer", "/?crate={code}")
   fill_in(tab, guess)
   link_from(tab, "Pack for a friend")
 }
-
-fn lift_with(tab: BrowserTab, guess: [Level]) {
-  fill_in(tab, guess)
-  tab.click("Lift the cloth")
-}
-
-fn uncovered(tab: BrowserTab) -> Text { tab.texts(css(".slot text")).join(" ") }
-
-fn stars(tab: BrowserTab) -> Int { tab.count(css("#verdict .won")) }
 
 fn toasts_in(tab: BrowserTab) -> Text { tab.texts(css(".toast")).join(" ") }
 

@@ -1,7 +1,12 @@
+import json
+import random
 import test_tabs { BrowserTab, css, open_tab, wait }
 import ./helpers {
   drive, fill_in, go_to, lift_with, link_from, open_as, open_with, set_off, stars, uncovered,
 }
+import ./link
+import ./packing { crate_of }
+import ./progress { Progress }
 import ./road { Road }
 
 with test_tabs
@@ -149,4 +154,54 @@ test "a held bottle is packed, test-driven and kept where it's shown, unless Esc
   expect shown_guess(tab) == guess
   tab.reload()
   expect shown_guess(tab) == guess
+}
+
+// Picks up, moves, drops and puts back bottles at random, and ends with one still held.
+fn shuffle_bottles(tab: BrowserTab, seed: Int) {
+  var rng = random.new(seed)
+  for is_last in [false, true] {
+    grip = css(".shelf li:nth-child({1 + rng.below(4)}) button")
+    match rng.below(3) {
+      0 => tab.click(grip)
+      1 => tab.tap(grip)
+      else => tab.press_in(grip, "space")
+    }
+
+    for _ in 0..=rng.below(3) { tab.press(["left", "right", "home", "end"][rng.below(4)]) }
+    if not is_last { tab.press(["space", "enter", "escape", "tab"][rng.below(4)]) }
+  }
+}
+
+// Presses a button that acts on the guess, and gives the guess that it acted on.
+fn guess_used_by(tab: BrowserTab, button: Str, way: Str) -> Text {
+  match way {
+    "mouse" => tab.click(button)
+    "finger" => tab.tap(button)
+    else => tab.press_in(button, way)
+  }
+
+  match button {
+    "Test-drive my guess" => uncovered(tab)
+    "Lift the cloth" => tab.texts(css("figure:last-child .bottles")).join("")
+    else => {
+      (_, code) = (tab.copied() else "").cut('=')
+      (road, packing) = link.read_code(code else "") else panic("no link was copied")
+      crate_of(road, packing).map(level => "{level}").join(" ")
+    }
+  }
+}
+
+test "whatever's been done to the bottles, the guess that's used and kept is the one on screen" {
+  set_time_limit(120s)
+  (row, button) = each((0, "Lift the cloth"), (1, "Pack for a friend"), (2, "Test-drive my guess"))
+  tab = open_as("player", "/?crate=orchard-0")
+  for round, way in ["mouse", "finger", "enter", "space", "mouse", "finger"] {
+    if tab.is_visible("Another crate") { tab.click("Another crate") }
+    fill_in(tab, [1, 2, 3, 4])
+    shuffle_bottles(tab, seed: row * 10 + round)
+    shown = shown_guess(tab)
+    expect guess_used_by(tab, button, way) == shown
+    kept = json.decode<Progress>(tab.stored(:local, "progress") else "").game.guess() else []
+    expect kept.map(level => "{level}").join(" ") == shown
+  }
 }

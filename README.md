@@ -29,6 +29,10 @@ stars are saved in the browser, and a link gives a friend the same crate, or one
 To learn the sounds, there's a key for each of the road's levels and one for the clink. They're
 free, and change nothing.
 
+A bottle can also be picked up by its grip, and moved by the arrow keys. Lift the cloth, Pack for a
+friend and Test-drive my guess put it down where it's shown, and use that order. Escape, Tab or a
+click elsewhere sends it back.
+
 ## Playing by ear
 
 - **The By ear switch** belongs to one game, and is off for a new player. It's free until that
@@ -57,8 +61,8 @@ free, and change nothing.
 ## Packing a crate for a friend
 
 - **Pack for a friend copies a link that puts your guess under their cloth,** on the same road and
-  in the same order. It's free, and changes nothing in your game. If the browser won't copy, the
-  page shows the address.
+  in the same order. It's free, and changes nothing in your game, beyond putting down a bottle that
+  you're holding. If the browser won't copy, the page shows the address.
 - **There's no link if a bottle is empty, or if the crate couldn't be worked out,** because another
   order of its bottles, apart from the mirror image, sounds the same on every crossing. The page
   says which, and leaves the clipboard alone. Bottles that are all alike can be worked out, so you
@@ -109,8 +113,8 @@ their answers, is only tested. Any other gap is named beside its rule.
 - **A full guess can be packed for a friend exactly if it can be worked out.** The code in its link
   opens those bottles, in that order, on that road. The rest of the link, with its By ear setting,
   is only tested.
-- **Pack for a friend changes nothing that's saved,** and leaves the clipboard alone unless it has
-  packed a crate.
+- **Packing your guess changes nothing that's saved,** and leaves the clipboard alone unless it has
+  packed a crate. A bottle that you're holding is put down first, and that move is saved.
 
 ### Proved about moves
 
@@ -195,6 +199,8 @@ These are tested on examples:
 - **If the browser won't copy a link, the page shows it.** test/locked_clipboard.py tries both
   buttons.
 - **A player who shares a crate keeps it,** even if it's their first and they've made no move.
+- **The guess that's judged, packed or test-driven is the one on screen,** and is kept. That's tried
+  after random moves by mouse, finger and keys.
 - **A guess that a crossing rules out gets a warning,** even if the truck hasn't stopped yet.
   Pressing Lift the cloth cuts the run short and draws its whole trace.
 - **A muted page is silent,** whichever tab it was muted in.

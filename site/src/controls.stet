@@ -89,6 +89,7 @@ pub view Controls() {
       <button
         type="button"
         disabled={session.guess is none}
+        data-uses-guess
         on.click={driving.test_drive(session.chosen)}
       >
         "Test-drive my guess"

@@ -1,6 +1,7 @@
 // The player's own crate, which they fill to match the one under the cloth.
+import browser
 import icons { Icon }
-import extra/sortable { Sortable }
+import extra/sortable
 import widgets/dialog
 import ./bottle { Bottle }
 import ./driving
@@ -74,34 +75,60 @@ action lift_cloth() {
   Window.focus("verdict")
 }
 
+live shelf = sortable.board(
+  [session.game.bottles],
+  bottle => bottle.id,
+  bottle => name_of(bottle),
+  flow: :across,
+  on.move: _ = session.move_bottle(value.from.index, value.to.index),
+)
+
+// A click anywhere else sends a held bottle back, before a button's own handler hears of it. So
+// this hears the click first, and a button that's marked data-uses-guess gets the order that's on
+// screen.
+fn keep_shown_order(click: Event) {
+  move = copy (@shelf.planned else return)
+  if click.target?.as<Element>()?.closest("[data-uses-guess]") is none { return }
+  if move.from == move.to or session.move_bottle(move.from.index, move.to.index) {
+    let_go()
+  } else {
+    // This tab has just caught up with another, whose guess the player hasn't seen.
+    click.stop_propagation()
+  }
+}
+
+// Pressing its grip has a screen reader say that the bottle was dropped, and not that it went back.
+action let_go() {
+  skip if running
+
+  grip = document.query_selector(".shelf .lifted button")?.as<HTMLElement>() else return
+  await grip.click()
+}
+
 pub view Guess() {
-  <section class="panel guess" aria-label="Your guess">
+  <section
+    class="panel guess"
+    aria-label="Your guess"
+    on.mount={window.on_click(click => keep_shown_order(click), capture: true)}
+  >
     <header class="panel-head">
       <h2>"Your guess"</h2>
       <button
         class.primary={session.guess is not none}
         disabled={session.guess is none}
+        data-uses-guess
         on.click={lift_cloth()}
       >
         "Lift the cloth"
       </button>
     </header>
-    <Sortable
-      class="shelf"
-      items={session.game.bottles}
-      id={bottle => bottle.id}
-      name={bottle => name_of(bottle)}
-      label="Bottles"
-      flow={:across}
-      by_handle_only
-      on.move={session.move_bottle(value.from.index, value.to.index)}
-    >
+    <sortable.Column class="shelf" board={@shelf} index={0} label="Bottles" by_handle_only>
       view row(bottle) { <LevelPicker bottle={bottle}/> }
-    </Sortable>
+    </sortable.Column>
     // The bottles stand between this button and Lift the cloth, which can't be undone.
     <footer>
       <p id="advice" role="status">{advice()}</p>
-      <button class="small" on.click={sharing.pack_for_friend()}>
+      <button class="small" data-uses-guess on.click={sharing.pack_for_friend()}>
         <Icon name={icons.gift}/>
         "Pack for a friend"
       </button>

@@ -156,6 +156,15 @@ test "a held bottle is packed, test-driven and kept where it's shown, unless Esc
   expect shown_guess(tab) == guess
 }
 
+test "a held bottle that's used is said to be dropped, and any other click still sends it back" {
+  tab = open_as("player", "/?crate=dairy-0")
+  hold_last(tab)
+  (button, guess, news) =
+    each(("Test-drive my guess", "2 3 1", "Dropped"), ("Drive over the grid", "1 2 3", "Canceled"))
+  tab.click(button)
+  expect shown_guess(tab) == guess and tab.has_text(css(".guess"), news)
+}
+
 // Picks up, moves, drops and puts back bottles at random, and ends with one still held.
 fn shuffle_bottles(tab: BrowserTab, seed: Int) {
   var rng = random.new(seed)

@@ -77,7 +77,9 @@ pub fn note_help() -> Bool { play((edit it) => it.game.note_help()) }
 
 pub fn fill(id: Int, level: Level) { _ = play((edit it) => it.game.fill(id, level)) }
 
-pub fn move_bottle(from: Size, to: Size) { _ = play((edit it) => it.game.move_bottle(from, to)) }
+pub fn move_bottle(from: Size, to: Size) -> Bool {
+  play((edit it) => it.game.move_bottle(from, to))
+}
 
 pub fn lift_cloth() -> Bool { play((edit it) => it.lift_cloth()) and @game.is_lifted }
 

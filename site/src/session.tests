@@ -51,6 +51,19 @@ test "a tab that has fallen behind on the same crate gets no free crossing" {
   expect tab.count(css(".run")) == 1 and rows(tab).size == 1
 }
 
+test "a tab that falls behind with a bottle held doesn't use a guess that it hasn't shown" {
+  tab = open_with(:dairy, [2, 1, 3])
+  fill_in(tab, [1, 2, 3])
+  tab.click("Move Bottle 1")
+  tab.press("right")
+  var newer = saved_game(tab) else panic("the page was opened on a saved game")
+  newer.fill(0, 3)
+  save_unheard(tab, newer)
+  tab.click(each("Lift the cloth", "Pack for a friend", "Test-drive my guess"))
+  expect saved_game(tab) == newer and tab.is_checked("Bottle 1, level 3")
+  expect tab.copied() is none and tab.count(css(".slot")) == 0
+}
+
 test "a yes to a question doesn't touch a game that another tab has swapped in" {
   tab = open_with(:dairy, [2, 1, 3])
   fill_in(tab, [1])

@@ -159,3 +159,31 @@ test "nothing that a person does at random breaks a game by ear" {
   tab.set_frame_rate(5)
   tab.run_random_steps(80)
 }
+
+// Types as a listener does, a third of a second apart.
+fn type_along(tab: BrowserTab, keys: Str) {
+  for key in keys.split(' ') {
+    tab.press(key)
+    wait(333ms)
+  }
+}
+
+test "a count that's clicked takes numbers as they're typed, and Delete" {
+  set_time_limit(120s)
+  tab = open_by_ear("night-3")
+  drive(tab, 420, "Wide")
+  tab.click("Clinks, crossing 1")
+  type_along(tab, "1 2 3 4 5")
+  tab.click(css("h1"))
+  expect written_row(tab, 1) == "? ? ? ? 5"
+  expect tally(tab) == "1 crossing, par 7 · 2,080 arrangements fit"
+  tab.click("Level 3 bottles, crossing 1")
+  type_along(tab, "1 2 enter")
+  expect written_row(tab, 1) == "? 2 ? ? 5"
+  expect tally(tab) == "1 crossing, par 7 · 621 arrangements fit"
+  tab.click("Clinks, crossing 1")
+  tab.press("delete")
+  tab.click(css("h1"))
+  expect written_row(tab, 1) == "? 2 ? ? ?"
+  expect tally(tab) == "1 crossing, par 7 · 1,944 arrangements fit"
+}

@@ -1,3 +1,4 @@
+import random
 import test_tabs { BrowserTab, css, open_tab, wait }
 import ./helpers {
   drive, fill_in, go_to, open_by_ear, rows, set_off, tally, write_row, written_row,
@@ -186,4 +187,44 @@ test "a count that's clicked takes numbers as they're typed, and Delete" {
   tab.click(css("h1"))
   expect written_row(tab, 1) == "? 2 ? ? ?"
   expect tally(tab) == "1 crossing, par 7 · 1,944 arrangements fit"
+}
+
+// What a count that goes up to `most` is after this key, where -1 is a blank.
+fn after_key(number: Int, key: Str, most: Int) -> Int {
+  match key {
+    "delete" | "backspace" | "home" => -1
+    "end" => most
+    "up" => max(number - 1, -1)
+    "down" => min(number + 1, most)
+    else => if key.to_int() is some(typed) and typed <= most { typed } else { number }
+  }
+}
+
+test "however a count is reached and left, it holds what its keys have written" {
+  set_time_limit(120s)
+  tab = open_crossed()
+  keys = "0 1 2 3 4 delete backspace up down home end".split(' ').list()
+  fields = [(level_1, 3), ("Level 2 bottles, crossing 1", 3), ("Clinks, crossing 1", 2)]
+  (seed, way_in) = each((0, "focus"), (1, "mouse"), (2, "finger"), (3, "space"))
+  var rng = random.new(seed), numbers = [-1, -1, -1]
+  for way_out in ["mouse", "enter", "tab", "escape"] {
+    for index, (field, most) in fields {
+      match way_in {
+        "focus" => tab.focus(field)
+        "mouse" => tab.click(field)
+        "finger" => tab.tap(field)
+        else => tab.press_in(field, way_in)
+      }
+
+      for _ in 0..=rng.below(3) {
+        key = keys[rng.below(keys.size)]
+        tab.press(key)
+        numbers[index] = after_key(numbers[index], key, most)
+      }
+
+      if way_out != "mouse" { tab.press(way_out) }
+      tab.click(css("h1"))
+      expect written_row(tab, 1) == numbers.map(it => if it < 0 { "?" } else { "{it}" }).join(" ")
+    }
+  }
 }

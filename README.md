@@ -46,7 +46,8 @@ click elsewhere sends it back.
 - **You write the counts in the ledger.** Each level shaken so far has one, from 0 to the number of
   slots, which its rows share. Each crossing has one for its clinks, from 0 to one fewer. They start
   blank, are saved, and can be changed or cleared for free until the cloth comes off. Pick a number
-  or type it, and pick "?" or press Delete to clear it. Turning By ear off discards them.
+  or type it, and pick "?" or press Delete to clear it. The keys work alike whether its list is open
+  or not. Turning By ear off discards them.
 - **The page goes by what's written,** right or wrong, for the number of arrangements, the guess's
   fit, the warning and the hint. A blank rules nothing out, but its row is never marked "fits".
   A count takes effect as it's written, whereas an ordinary game's wait for the truck to stop.
@@ -89,6 +90,9 @@ click elsewhere sends it back.
   it, but that doesn't make them Certain.
 - **A build from before Pack for a friend** calls its links broken. If it opens a save that has such
   a crate, it puts one of its own under the cloth, and its next save keeps that one.
+- **Typing into a count's open list needs `appearance: base-select`,** which Chromium has had since
+  version 135. A browser without it opens a list of its own, which keeps the keys from the page.
+  There a count can still be picked, or typed once its list is closed.
 - **A damaged save starts afresh.** If any part of it can't be read, every road, star and badge
   goes, with no notice. The old text stays in the browser, under "progress.unread" after the next
   move.
@@ -201,6 +205,8 @@ These are tested on examples:
 - **A player who shares a crate keeps it,** even if it's their first and they've made no move.
 - **The guess that's judged, packed or test-driven is the one on screen,** and is kept. That's tried
   after random moves by mouse, finger and keys.
+- **A count takes the same keys however it's reached,** by mouse, finger or keyboard. That's tried
+  with random keys. It can also be picked with no keys at all.
 - **A guess that a crossing rules out gets a warning,** even if the truck hasn't stopped yet.
   Pressing Lift the cloth cuts the run short and draws its whole trace.
 - **A muted page is silent,** whichever tab it was muted in.
@@ -237,4 +243,5 @@ It uses Stet's look, icons, tabs, dialogs, toasts, tooltips, sortable list and d
 out widgets/shortcuts, since every control is an ordinary one that the keyboard already reaches. It
 leaves out the data table's grid too, whose cells each belong to one row and are opened before
 they're edited. A level's count is shared by its rows, and has to be quick to set while the
-truck runs, so each count is a plain select.
+truck runs, so each count is a plain select. The Select in widgets/menus is for options that need
+markup, and takes quick keys for one name, where a listener's 1 and 2 are two counts.

@@ -26,3 +26,30 @@ select.count-field {
 select.count-field.some { background: var(--tint); color: var(--ink) }
 select.count-field.blank { border-style: dashed; color: var(--muted-foreground); font-weight: 400 }
 option { background: var(--sheet); color: var(--foreground) }
+
+/* The browser's own list keeps its keys from the page. This one is in the page, which hears them. */
+@supports (appearance: base-select) {
+  select.count-field { display: flex; align-items: center; justify-content: center }
+  select.count-field, select.count-field::picker(select) { appearance: base-select }
+  select.count-field::picker-icon, option::checkmark { display: none }
+
+  select.count-field::picker(select) {
+    margin-block: 2px;
+    padding: 2px;
+    border: 1px solid var(--muted-foreground);
+    border-radius: 8px;
+    background: var(--sheet);
+  }
+
+  option {
+    justify-content: center;
+    min-width: 2.75rem;
+    min-height: 2rem;
+    border-radius: 6px;
+    font-weight: 400;
+    outline-offset: -2px;
+  }
+
+  option:hover { background: var(--rule) }
+  option:checked { background: var(--rule); font-weight: 700 }
+}

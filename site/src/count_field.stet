@@ -1,4 +1,6 @@
 // Where a player by ear writes one count.
+import browser
+import widgets/list_keys
 import ./counts { Subject }
 import ./session
 
@@ -22,10 +24,27 @@ pub view CountField(subject: Subject, label: Str) {
 }
 
 // A select would take a quick 1 and 2 for 12, but a listener may type each number as they count.
+// These keys do the same whether its list is open or not.
 fn press(subject: Subject, event: KeyEvent) {
-  number = event.key.to_int()
-  is_clearing = event.key is "Backspace" | "Delete"
-  if event.ctrl or event.alt or event.meta or (number is none and not is_clearing) { return }
+  if event.ctrl or event.alt or event.meta { return }
+  if event.key is "Backspace" | "Delete" {
+    session.write(subject, none)
+  } else if event.key.to_int() is some(number) {
+    session.write(subject, number)
+  } else {
+    move =
+      list_keys.move_for(event.key, :column) else list_keys.move_for(event.key, :row) else return
+    options = subject.most_on(session.road) + 2
+    option = list_keys.item_after(move, option_of(subject), options, :stop, _ => true) else return
+    session.write(subject, if option == 0 { none } else { option - 1 })
+  }
+
   event.prevent_default()
-  session.write(subject, number)
+
+  // In an open list, Enter picks the option that has the focus, so that has to follow the count.
+  select = browser.event_of(event.handle)?.target?.as<HTMLOptionElement>()?.closest("select")
+  select?.item(option_of(subject))?.focus()
 }
+
+// Where the written count is in its list, which begins with the blank.
+fn option_of(subject: Subject) -> Size { (session.game.written.get(subject) else -1) + 1 }

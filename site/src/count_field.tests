@@ -1,5 +1,5 @@
 import random
-import test_tabs { BrowserTab, css, open_tab, wait }
+import test_tabs { BrowserTab, css, open_blank_tab, open_tab, wait }
 import ./helpers {
   drive, fill_in, go_to, open_by_ear, rows, set_off, tally, write_row, written_row,
 }
@@ -227,4 +227,36 @@ test "however a count is reached and left, it holds what its keys have written" 
       expect written_row(tab, 1) == numbers.map(it => if it < 0 { "?" } else { "{it}" }).join(" ")
     }
   }
+}
+
+test "any number or the blank can be picked by a mouse or a finger alone" {
+  tab = open_blank_tab()
+  is_phone = each(false, true)
+  if is_phone {
+    tab.add_touch_screen()
+    tab.resize(320, 568)
+  }
+
+  tab.visit("/?crate=dairy-0&by=ear")
+  set_off(tab, 90, "Close")
+  for number in ["3", "0", "2", "1", "?"] {
+    for target in [level_1, css("[aria-label='{level_1}'] option", text: number)] {
+      if is_phone { tab.tap(target) } else { tab.click(target) }
+    }
+
+    expect written_row(tab, 1) == "{number} ? ?" and tab.count(css("select:open")) == 0
+  }
+}
+
+test "a click goes straight from one count's open list to the next count" {
+  tab = open_by_ear("dairy-0")
+  set_off(tab, 90, "Close")
+  for field in [level_1, "Level 2 bottles, crossing 1", "Clinks, crossing 1"] {
+    tab.click(field)
+    tab.press("1")
+    wait(2s)
+    tab.press("2")
+  }
+
+  expect written_row(tab, 1) == "2 2 2"
 }

@@ -1,0 +1,53 @@
+import test_tabs { BrowserTab, css, open_blank_tab }
+import ./helpers { go_to, lift_with, stars, tally, uncovered }
+
+with test_tabs
+
+// Opens the page in a browser that already holds these texts.
+fn open_beside(stored: [(Str, Str)], address: Str = "/") -> BrowserTab {
+  tab = open_blank_tab()
+  tab.set_frame_rate(10)
+  for (key, text) in stored { tab.store(:local, key, text) }
+  tab.visit(address)
+  tab
+}
+
+fn is_muted(tab: BrowserTab) -> Bool { tab.attribute("Mute", "aria-pressed") == "true" }
+
+test "another page's progress and mine are both kept" {
+  tab = open_beside([("progress", `{"lesson":12}`)], address: "/?crate=dairy-0")
+  lift_with(tab, [2, 3, 1])
+  expect stars(tab) == 1 and tab.stored(:local, "progress") == `{"lesson":12}`
+  tab.store(:local, "progress", `{"lesson":13}`)
+  tab.store(:local, "muted", "true")
+  tab.reload()
+  expect stars(tab) == 1 and tab.is_visible("Dairy Lane 1 of 3 stars") and not is_muted(tab)
+  expect tab.stored(:local, "progress") == `{"lesson":13}` and tab.stored(:local, "muted") == "true"
+}
+
+// This is written out, as the last version that saved under "progress" left it.
+const old_save = [
+  `{"game":{"road":"orchard","seed":25282,"is_packed_by_hand":true,`,
+  `"bottles":[{"id":0},{"id":1},{"id":2},{"id":3}],"heard":[{"speed":90,"spacing":"close"}],`,
+  `"was_helped":false,"is_lifted":false,"is_by_ear":false,"written":[]},`,
+  `"waiting":[{"road":"dairy","seed":0,"is_packed_by_hand":false,`,
+  `"bottles":[{"id":0,"level":2},{"id":1,"level":3},{"id":2,"level":1}],`,
+  `"heard":[{"speed":90,"spacing":"close"}],"was_helped":false,"is_lifted":true,"is_by_ear":true,`,
+  `"written":[[{"bottles":1},1],[{"bottles":2},1],[{"clinks":{"speed":90,"spacing":"close"}},0]]}],`,
+  `"best":{"dairy":3},"good_ears":["dairy"]}`,
+].join("")
+
+test "an old save that's only been looked at outlasts another page's" {
+  tab = open_beside([("progress", old_save), ("first_seed", "359800")])
+  for _ in 0..2 {
+    expect tab.is_visible("Dairy Lane 3 of 3 stars Good Ear")
+    expect tally(tab) == "1 crossing, par 4 · 7 arrangements fit"
+    tab.store(:local, "progress", `{"lesson":13}`)
+    tab.reload()
+  }
+
+  lift_with(tab, [4, 1, 1, 3])
+  expect uncovered(tab) == "4 1 1 3"
+  go_to(tab, "Dairy Lane")
+  expect stars(tab) == 3 and tab.texts(css("#counts-right")) == ["3 of 3 counts right"]
+}

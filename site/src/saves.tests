@@ -1,3 +1,4 @@
+import random
 import test_tabs { BrowserTab, css, open_blank_tab }
 import ./helpers { go_to, lift_with, stars, tally, uncovered }
 
@@ -50,4 +51,38 @@ test "an old save that's only been looked at outlasts another page's" {
   expect uncovered(tab) == "4 1 1 3"
   go_to(tab, "Dairy Lane")
   expect stars(tab) == 3 and tab.texts(css("#counts-right")) == ["3 of 3 counts right"]
+}
+
+const everyday_keys = ["progress", "muted", "first_seed", "progress.unread", "settings", "game"]
+const other_texts = [`{"lesson":12}`, "true", "false", "7", "not JSON", ""]
+
+test "whatever other pages save, and whenever, neither they nor the game lose anything" {
+  set_time_limit(120s)
+  seed = each(0..3)
+  var rng = random.new(seed), theirs = Map<Text, Text>()
+  if seed > 0 {
+    for key in ["progress", "muted"] { theirs[key] = other_texts[seed - 1] }
+  }
+
+  tab = open_beside(theirs.map((key, text) => (key[..], text[..])))
+  for move in ["Mute", "Drive over the grid", "Bottle 1, level 2", "Mute", "Bottle 2, level 3"] {
+    tab.reload()
+    before = tab.screen()
+    for key in everyday_keys {
+      text = other_texts[rng.below(other_texts.size)]
+      theirs[key] = text
+      tab.store(:local, key, text)
+    }
+
+    expect tab.screen() == before
+    tab.reload()
+    expect tab.screen() == before
+    tab.click(move)
+    expect theirs.all((key, text) => tab.stored(:local, key) == text)
+  }
+
+  // So no name is at risk, whether or not it's been tried here.
+  for key in tab.stored_keys(:local) {
+    expect theirs.has(key) or key.starts_with("bottles-over-the-cattle-grid/")
+  }
 }

@@ -77,6 +77,14 @@ click elsewhere sends it back.
   the page packed always counts as another. So opening your own link can't tell you whether you've
   guessed the page's crate, though it can for a friend's.
 
+## What's saved
+
+- **The game can share a site with other pages.** It writes only under keys that begin with
+  "bottles-over-the-cattle-grid/". Two copies of it on one site share their save.
+- **An earlier version's save is copied as the page opens,** from "progress", "first_seed" and
+  "muted", which are left as they are. "muted" counts only beside one of the other two, since any
+  page might have saved it.
+
 ## Limits
 
 - **Thrifty can take luck** on the last two roads. By a one-off search, the best method that goes
@@ -90,12 +98,14 @@ click elsewhere sends it back.
   it, but that doesn't make them Certain.
 - **A build from before Pack for a friend** calls its links broken. If it opens a save that has such
   a crate, it puts one of its own under the cloth, and its next save keeps that one.
+- **An old save is copied only once.** A build that saves under "progress", after a rollback or in a
+  tab that's been left open, doesn't see later moves, and its own aren't taken in.
 - **Typing into a count's open list needs `appearance: base-select`,** which Chromium has had since
   version 135. A browser without it opens a list of its own, which keeps the keys from the page.
   There a count can still be picked, or typed once its list is closed.
 - **A damaged save starts afresh.** If any part of it can't be read, every road, star and badge
-  goes, with no notice. The old text stays in the browser, under "progress.unread" after the next
-  move.
+  goes, with no notice. The old text stays in the browser, and after the next move its key ends in
+  "progress.unread".
 
 ## The rules, and how they're kept
 
@@ -200,6 +210,8 @@ These are tested on examples:
 - **A link or a saved game always means the same crate.** Twelve seeds on each road are pinned,
   along with a link to each road and a game as the first version saved it. So are a link on each
   road, and a save, for crates that were packed by hand.
+- **Neither the game nor another page loses what it has saved,** whatever that page saves under an
+  everyday key. An earlier version's games, stars, badges, first crate and Mute are kept.
 - **If the browser won't copy a link, the page shows it.** test/locked_clipboard.py tries both
   buttons.
 - **A player who shares a crate keeps it,** even if it's their first and they've made no move.
@@ -235,7 +247,7 @@ test/chromium.py, and put the helpers in test/in_page into it.
 |-|-|
 | Rules | shaking, crate, road, packing, counts, deduction, fit, game, progress, link |
 | Sound and timing | score, synth, cues, motion |
-| State | session, driving, known, sharing, speaker |
+| State | session, saves, driving, known, sharing, speaker |
 | The picture | scene, landscape, truck, cargo, bottle |
 | The panels | app, toolbar, controls, dial, listening, logbook, trace, ledger, count_field, guess, verdict, help, words |
 

@@ -4,6 +4,7 @@ import ./game { Game }
 import ./helpers { fill_in, go_to, open_with, rows, set_off }
 import ./progress { Progress }
 import ./road { Road }
+import ./saves
 
 with test_tabs
 
@@ -39,7 +40,7 @@ test "every road keeps its own game while the others are played" {
 test "every road's tab has room for Good Ear on a small phone" {
   tab = open_tab("/")
   progress = Progress { game: Game(:dairy, :by_page(0)), good_ears: Road.all }
-  tab.store(:local, "progress", json.encode(progress))
+  tab.store(:local, saves.progress_key, json.encode(progress))
   tab.resize(320, 740)
   expect tab.count(css(".good-ear")) == 5 and not tab.overflows_horizontally(css("html, .roads"))
 }
@@ -93,17 +94,17 @@ test "a saved crate that was packed by hand still has its bottles, and wins its 
 
 test "the page starts afresh if what's saved is damaged" {
   tab = open_tab("/")
-  tab.store(:local, "progress", `{"game": {"road": "night", "seed": 1, "bottles": []}}`)
+  tab.store(:local, saves.progress_key, `{"game": {"road": "night", "seed": 1, "bottles": []}}`)
   tab.reload()
   expect tab.texts(css(selected_road)) == ["Dairy Lane"]
 }
 
 test "opening the page leaves alone a save that it can't read" {
   tab = open_blank_tab()
-  tab.store(:local, "progress", "from a later version")
+  tab.store(:local, saves.progress_key, "from a later version")
   tab.visit("/")
   expect tab.texts(css(selected_road)) == ["Dairy Lane"]
-  expect tab.stored(:local, "progress") == "from a later version"
+  expect tab.stored(:local, saves.progress_key) == "from a later version"
 }
 
 test "the page can be played when nothing can be saved" {

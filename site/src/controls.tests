@@ -2,6 +2,7 @@ import test_tabs { BrowserTab, css, open_tab, wait }
 import ./helpers { drive, fill_in, go_to, open_by_ear, open_with, rows, set_off, tally, write_row }
 import ./packing { pack }
 import ./road { Road }
+import ./saves
 import ./shaking { Crossing }
 
 with test_tabs
@@ -115,12 +116,12 @@ test "by ear, no crossing can help if the counts leave two arrangements that sou
   drive(tab, 270, "Wide")
   write_row(tab, 1, "4 0 0 2")
   expect tally(tab) == "1 crossing, par 5 · 2 arrangements fit"
-  saved = tab.stored(:local, "progress")
+  saved = tab.stored(:local, saves.progress_key)
   tab.click("Hint")
   expect tab.is_visible(
     "No crossing can help, since the arrangements that are left all sound alike."
   )
-  expect tab.stored(:local, "progress") == saved and tab.value("Speed") == "270"
+  expect tab.stored(:local, saves.progress_key) == saved and tab.value("Speed") == "270"
 }
 
 // With its true counts, this crate would need no hint.

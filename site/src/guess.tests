@@ -8,6 +8,7 @@ import ./link
 import ./packing { crate_of }
 import ./progress { Progress }
 import ./road { Road }
+import ./saves
 
 with test_tabs
 
@@ -210,7 +211,8 @@ test "whatever's been done to the bottles, the guess that's used and kept is the
     shuffle_bottles(tab, seed: row * 10 + round)
     shown = shown_guess(tab)
     expect guess_used_by(tab, button, way) == shown
-    kept = json.decode<Progress>(tab.stored(:local, "progress") else "").game.guess() else []
+    kept =
+      json.decode<Progress>(tab.stored(:local, saves.progress_key) else "").game.guess() else []
     expect kept.map(level => "{level}").join(" ") == shown
   }
 }

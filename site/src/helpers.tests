@@ -5,6 +5,7 @@ import ./game { Game }
 import ./packing { pack }
 import ./progress { Progress }
 import ./road { Road }
+import ./saves
 import ./shaking { Level }
 
 // Groups the arrangements by all that can be heard of them. A crate is fair if it shares its group
@@ -36,7 +37,7 @@ pub fn open_with(road: Road, crate: [Level]) -> BrowserTab {
 pub fn open_game(game: Game) -> BrowserTab {
   tab = open_blank_tab()
   tab.set_frame_rate(10)
-  tab.store(:local, "progress", json.encode(Progress { game }))
+  tab.store(:local, saves.progress_key, json.encode(Progress { game }))
   tab.visit("/")
   tab
 }

@@ -1,5 +1,6 @@
 import test_tabs { BrowserTab, css, open_tab }
 import ./helpers { fill_in, go_to, open_by_ear, set_off }
+import ./saves
 import ./shaking { Level }
 
 with test_tabs
@@ -27,10 +28,10 @@ test "an ordinary game can't go by ear after a crossing" {
 test "after a crossing, turning it off asks first and is for good" {
   tab = open_by_ear("dairy-0")
   set_off(tab, 90, "Close")
-  saved = tab.stored(:local, "progress")
+  saved = tab.stored(:local, saves.progress_key)
   tab.click("By ear")
   tab.click("Keep listening")
-  expect tab.is_checked("By ear") and tab.stored(:local, "progress") == saved
+  expect tab.is_checked("By ear") and tab.stored(:local, saves.progress_key) == saved
   tab.click("By ear")
   tab.click("Turn it off")
   expect tab.is_disabled("By ear") and not tab.is_checked("By ear")

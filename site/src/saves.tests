@@ -1,6 +1,6 @@
 import random
-import test_tabs { BrowserTab, css, open_blank_tab }
-import ./helpers { go_to, lift_with, stars, tally, uncovered }
+import test_tabs { BrowserTab, css, open_blank_tab, open_tab }
+import ./helpers { go_to, lift_with, link_from, stars, tally, uncovered }
 
 with test_tabs
 
@@ -51,6 +51,42 @@ test "an old save that's only been looked at outlasts another page's" {
   expect uncovered(tab) == "4 1 1 3"
   go_to(tab, "Dairy Lane")
   expect stars(tab) == 3 and tab.texts(css("#counts-right")) == ["3 of 3 counts right"]
+}
+
+test "an old save is left as it was, and never comes back over newer moves in any tab" {
+  (tab, other) = (open_beside([("progress", old_save)]), open_tab("/"))
+  tab.click("Bottle 1, level 4")
+  other.click("Bottle 2, level 1")
+  third = open_tab("/")
+  expect third.texts(css(".mark:has(:checked)")) == ["4", "1"]
+  expect tab.stored(:local, "progress") == old_save
+}
+
+test "an old save opens even if there's no room to copy it" {
+  tab = open_blank_tab()
+  tab.store(:local, "progress", old_save)
+  tab.set_storage_full(true)
+  tab.visit("/")
+  expect tab.is_visible("Dairy Lane 3 of 3 stars Good Ear")
+}
+
+test "an earlier version's first crate and Mute are kept, though no move was saved" {
+  (muted, later) = each(("true", "false"), ("false", "true"))
+  tab = open_beside([("first_seed", "4217"), ("muted", muted)])
+  for _ in 0..2 {
+    expect "{is_muted(tab)}" == muted
+    expect link_from(tab, "Copy a link to this crate") == "/?crate=dairy-4217"
+    tab.store(:local, "muted", later)
+    tab.store(:local, "first_seed", "7")
+    tab.reload()
+  }
+}
+
+test "a new player isn't muted by another page's setting" {
+  tab = open_beside([("muted", "true"), ("progress", `{"lesson":12}`)])
+  expect not is_muted(tab)
+  tab.reload()
+  expect not is_muted(tab)
 }
 
 const everyday_keys = ["progress", "muted", "first_seed", "progress.unread", "settings", "game"]

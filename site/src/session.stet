@@ -5,12 +5,13 @@ import ./game { Game }
 import ./packing { Packing, Seed, crate_of }
 import ./progress { Progress }
 import ./road { Road }
+import ./saves
 import ./shaking { Crossing, Level, Spacing, Speed }
 
 // A player's first crate can be shared before any move has saved it, so its seed is kept at once.
 // It has a key of its own, so that opening the page never writes over progress that it can't read.
-var drawn_seed = new_seed()
-live first_seed = storage.slot("first_seed", @drawn_seed, shows_notice: false)
+var drawn_seed = saves.inherited_seed else new_seed()
+live first_seed = storage.slot(saves.first_seed_key, @drawn_seed, shows_notice: false)
 
 task keep_first_seed {
   run while @first_seed.found is none
@@ -18,7 +19,13 @@ task keep_first_seed {
   @first_seed.set(@drawn_seed)
 }
 
-live saved = storage.slot("progress", Progress { game: Game(:dairy, :by_page(@first_seed.value)) })
+live saved = storage.slot(saves.progress_key, saves.inherited_progress
+  else Progress { game: Game(:dairy, :by_page(@first_seed.value)) })
+
+// Another page may write over the old save before the player's next move.
+task keep_inherited_progress {
+  if saves.inherited_progress is not none { @saved.set(@saved.value) }
+}
 
 pub live game = @saved.value.game
 pub live road = @game.road

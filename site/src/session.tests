@@ -6,11 +6,11 @@ with test_tabs
 
 // Another tab saves this while `tab` is frozen in the background, so `tab` doesn't hear of it.
 fn save_unheard(tab: BrowserTab, game: Game) {
-  tab.store(:local, "progress", json.encode(Progress { game }), is_heard: false)
+  tab.store(:local, saves.progress_key, json.encode(Progress { game }), is_heard: false)
 }
 
 fn saved_game(tab: BrowserTab) -> Game? {
-  json.try_decode<Progress>(try tab.stored(:local, "progress"))?.game
+  json.try_decode<Progress>(try tab.stored(:local, saves.progress_key))?.game
 }
 
 test "a tab that has fallen behind catches up, and leaves the newer game alone" {
@@ -71,7 +71,7 @@ test "a yes to a question doesn't touch a game that another tab has swapped in" 
   tab.click(button)
   var newer = Game(:orchard, :by_page(5))
   newer.fill(0, 2)
-  tab.store(:local, "progress", json.encode(Progress { game: newer }))
+  tab.store(:local, saves.progress_key, json.encode(Progress { game: newer }))
   tab.click(yes)
   expect saved_game(tab) == newer
 }

@@ -4,6 +4,7 @@ import ./helpers {
   tally, uncovered, write_row,
 }
 import ./road { Road }
+import ./saves
 import ./shaking { Level }
 
 with test_tabs
@@ -38,12 +39,12 @@ test "packing for a friend leaves my own game as it was" {
   tab = open_as("packer", "/?crate=dairy-0")
   drive(tab, 90, "Close")
   fill_in(tab, [1, 2, 3])
-  saved = tab.stored(:local, "progress")
+  saved = tab.stored(:local, saves.progress_key)
   link = link_from(tab, "Pack for a friend")
   expect toasts_in(tab).starts_with("Link copied. A friend who opens it gets the crate that you")
   expect tally(open_as("friend", link)) == "0 crossings, par 3 · 18 arrangements fit"
   for _ in 0..2 {
-    expect tab.stored(:local, "progress") == saved
+    expect tab.stored(:local, saves.progress_key) == saved
     expect rows(tab).size == 1 and tab.texts(css(".fit")) == ["1 clink"]
     expect tab.texts(css(".mark:has(:checked)")) == ["1", "2", "3"]
     tab.reload()
@@ -113,10 +114,10 @@ test "the link asks before it replaces a game, and not once that game is its own
   link = packed_link("moor-0", [2, 4, 1, 3, 3])
   friend = open_as("friend", "/?crate=moor-1")
   drive(friend, 90, "Close")
-  saved = friend.stored(:local, "progress")
+  saved = friend.stored(:local, saves.progress_key)
   friend.visit(link)
   friend.click("Cancel")
-  expect friend.stored(:local, "progress") == saved
+  expect friend.stored(:local, saves.progress_key) == saved
   friend.visit(link)
   friend.click("Swap crates")
   drive(friend, 150, "Close")
@@ -149,10 +150,10 @@ test "with an empty bottle or an unfair crate, the page says why and copies noth
   tab = open_as("packer", "/?crate={code}")
   fill_in(tab, guess)
   tab.set_clipboard("a shopping list")
-  saved = tab.stored(:local, "progress")
+  saved = tab.stored(:local, saves.progress_key)
   tab.click("Pack for a friend")
   expect toasts_in(tab).starts_with("No link was copied.") and toasts_in(tab).contains(reason)
-  expect tab.copied() == "a shopping list" and tab.stored(:local, "progress") == saved
+  expect tab.copied() == "a shopping list" and tab.stored(:local, saves.progress_key) == saved
 }
 
 test "on every road and at any width, the bottles stand between the button and Lift the cloth" {

@@ -1,6 +1,7 @@
 // Plays what the synthesizer makes. It's behind a port, so that tests can hear it too.
 import browser
 import storage
+import ./saves
 import ./score { Strike }
 import ./synth
 
@@ -9,8 +10,12 @@ pub port Speaker {
   hush()
 }
 
-live muted = storage.slot("muted", false)
+live muted = storage.slot(saves.muted_key, saves.inherited_mute)
 pub live is_muted = @muted.value
+
+task keep_inherited_mute {
+  if saves.inherited_mute { @muted.set(true) }
+}
 
 // Plays these strikes after `delay` seconds, over whatever is sounding already.
 pub fn play(strikes: [Strike], delay: F64 = 0.0) {

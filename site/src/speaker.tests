@@ -71,7 +71,7 @@ test "muting in another tab cuts this one's crossing short"
   tab = open_with(:dairy, [3, 2, 3])
   set_off(tab, 150, "Close")
   before = Speaker.hush.calls.size
-  tab.store(:local, "muted", "true")
+  tab.store(:local, saves.muted_key, "true")
   expect tab.attribute("Mute", "aria-pressed") == "true"
   expect Speaker.hush.calls.size == before + 1
 }
@@ -102,7 +102,7 @@ test "a muted page is silent, whatever was sounding and wherever it was muted"
     tab.click(control)
     expect may_be_sounding()
     if place == "in a tab that hides this one" { tab.hide() }
-    if place == "here" { tab.click("Mute") } else { tab.store(:local, "muted", "true") }
+    if place == "here" { tab.click("Mute") } else { tab.store(:local, saves.muted_key, "true") }
     expect not may_be_sounding()
     tab.show()
     tab.click("Mute")
@@ -120,11 +120,11 @@ test "a bottle rings as it's filled, and the crate plays its tune as the cloth c
 test "the crate's tune isn't played if its cloth stays on"
     with test_tabs, Speaker = FakeSpeaker {} {
   tab = open_with(:dairy, [2, 1, 3])
-  unfilled = tab.stored(:local, "progress")
+  unfilled = tab.stored(:local, saves.progress_key)
   fill_in(tab, [3, 3, 3])
 
   // Another tab starts this crate afresh, while this one is frozen.
-  tab.store(:local, "progress", unfilled, is_heard: false)
+  tab.store(:local, saves.progress_key, unfilled, is_heard: false)
   tab.click("Lift the cloth")
   expect tab.is_disabled("Lift the cloth") and sounds() == ["3", "3", "3"]
 }
@@ -137,7 +137,7 @@ test "a road has a key for each of its levels and the clink, and they change not
   drive(tab, 90, "Close")
   if is_by_ear { write_row(tab, 1, "1 ? 0") }
   fill_in(tab, [3])
-  (saved, screen) = (tab.stored(:local, "progress"), tab.screen())
+  (saved, screen) = (tab.stored(:local, saves.progress_key), tab.screen())
   expect tab.count(test_tabs.css(".keys button")) == levels + 1
   for level in 1..=levels {
     tab.click("Hear level {level}")
@@ -146,7 +146,7 @@ test "a road has a key for each of its levels and the clink, and they change not
 
   tab.click("Hear the clink")
   expect sounds().last() == "!" and sounds().size == levels + 3
-  expect tab.stored(:local, "progress") == saved and tab.screen() == screen
+  expect tab.stored(:local, saves.progress_key) == saved and tab.screen() == screen
 }
 
 test "a muted game by ear is silent, and says so" with test_tabs, Speaker = FakeSpeaker {} {

@@ -1,5 +1,6 @@
 import test_tabs { BrowserTab, css, open_tab }
 import ./helpers { fill_in, lanes, open_by_ear, open_with, rows, set_off }
+import ./saves
 
 with test_tabs
 
@@ -25,9 +26,9 @@ test "a link gives a friend the same crate, and a reload doesn't bring it back" 
   friend.click("Lift the cloth")
   expect friend.is_visible("That's the crate!")
   friend.click("Another crate")
-  saved = friend.stored(:local, "progress")
+  saved = friend.stored(:local, saves.progress_key)
   friend.reload()
-  expect friend.stored(:local, "progress") == saved
+  expect friend.stored(:local, saves.progress_key) == saved
 }
 
 fn copy_link_in(tab: BrowserTab) -> Text {
@@ -49,12 +50,12 @@ test "whatever was saved before, the crate in a copied link stays the player's o
     "nothing" => {}
     "a game" => fill_in(tab, [1])
     "something damaged" => {
-      tab.store(:local, "progress", "damaged")
+      tab.store(:local, saves.progress_key, "damaged")
       other.reload()
     }
     else => {
       fill_in(tab, [1])
-      tab.store(:local, "progress", none)
+      tab.store(:local, saves.progress_key, none)
       other.reload()
     }
   }

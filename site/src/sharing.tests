@@ -167,3 +167,43 @@ test "on every road and at any width, the bottles stand between the button and L
     }
   }
 }
+
+// Whether opening this link asks before it replaces the game, which is then kept.
+fn asks_first(tab: BrowserTab, link: Str) -> Bool {
+  tab.visit(link)
+  asks = tab.count(css("dialog")) > 0
+  if asks { tab.click("Cancel") }
+  asks
+}
+
+test "packing a guess doesn't tell whether it's my friend's crate" {
+  set_time_limit(120s)
+  sent = "/?crate=dairy-packed-19720"
+  tab = open_as("player", sent)
+  drive(tab, 90, "Close")
+  guesses: List<List<Level>> = [[1, 2, 3], [2, 1, 3]]
+  for guess in guesses {
+    fill_in(tab, guess)
+    link = link_from(tab, "Pack for a friend")
+    expect toasts_in(tab).starts_with("Link copied. A friend who opens it gets the crate that you")
+    expect not link.contains("19720") and asks_first(tab, link)
+    expect tally(tab) == "1 crossing, par 3 · 2 arrangements fit"
+  }
+
+  expect not asks_first(tab, sent) and rows(tab).size == 1
+}
+
+test "a friend can't check a guess, though their link shows their game and can be passed on" {
+  set_time_limit(120s)
+  sent = packed_link("dairy-packed-19720", [1, 2, 3])
+  friend = open_as("friend", sent)
+  drive(friend, 90, "Close")
+  expect not asks_first(friend, sent) and rows(friend).size == 1
+  fill_in(friend, [1, 2, 3])
+  expect asks_first(friend, link_from(friend, "Pack for a friend"))
+  passed_on = link_from(friend, "Copy a link to this crate")
+  expect passed_on == sent
+  third = open_as("third", passed_on)
+  lift_with(third, [1, 1, 1])
+  expect uncovered(third) == "1 2 3"
+}

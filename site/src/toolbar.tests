@@ -81,6 +81,7 @@ test "a link that's already been shared still leads to its crate" {
     ("moor-packed-316343", "2 4 1 3 3"),
     ("ridge-packed-573675", "5 5 5 5 5"),
     ("night-packed-467799", "2 5 1 4 4 3"),
+    ("night-packed-107840", "3 2 1 1 5 4"),
   )
   tab = open_tab("/?crate={code}")
   fill_in(tab, List.filled(tab.count(css(".picker")), 1))

@@ -36,6 +36,16 @@ pub proof fn a_friend_gets_what_was_packed(road: Road, crate: [Level]) {
   }
 }
 
+// Packing can't be used to check a guess. Right or wrong, and whoever packed the crate that's held,
+// the code is never that crate's, and the page takes it for another.
+pub proof fn a_packed_guess_is_never_the_held_crate(road: Road, guess: [Level], held: Packing) {
+  require road.allows(guess)
+
+  claim if pack_by_hand(road, guess) is some(packing) {
+    read_code(code_of(road, packing)) != some((road, held))
+  }
+}
+
 test "a code reads back" (road: Road, seed: Seed) {
   expect read_code(code_of(road, :by_page(seed))) == some((road, :by_page(seed)))
 }

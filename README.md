@@ -69,13 +69,14 @@ click elsewhere sends it back.
   says which, and leaves the clipboard alone. Bottles that are all alike can be worked out, so you
   can pack them, though the page never does.
 - **The link is like any crate's.** It keeps your By ear setting, has none of your crossings or
-  counts, and asks before it replaces a game that's under way. Its number disguises the levels, but
-  isn't secret. A number that stands for no fair crate is a broken link.
+  counts, and asks before it replaces a game that's under way. Its ten letters disguise the levels,
+  but aren't secret. Letters that stand for no fair crate are a broken link. Older links have a
+  number in their place, and still work.
 - **Your friend's game is like any other,** and Copy a link passes the same crate on. Their next new
   crate is packed by the page.
-- **The same bottles on the same road are the same crate, whoever packed them by hand.** One that
-  the page packed always counts as another. So opening your own link can't tell you whether you've
-  guessed the page's crate, though it can for a friend's.
+- **Each packing is a crate of its own, even of the same bottles.** It gets a random stamp, which is
+  never that of the crate that you hold, and which changes the whole link. So neither the look of
+  your link nor opening it tells you whether your guess is right, whoever packed your crate.
 
 ## What's saved
 
@@ -96,8 +97,9 @@ click elsewhere sends it back.
 - **Certain counts crates that are never packed,** as does the number of arrangements, since the
   page doesn't list them. A player can learn that their guess is one, when Pack for a friend refuses
   it, but that doesn't make them Certain.
-- **A build from before Pack for a friend** calls its links broken. If it opens a save that has such
-  a crate, it puts one of its own under the cloth, and its next save keeps that one.
+- **An earlier build calls a link with letters broken.** One from before Pack for a friend does so
+  for every packed link. If that one opens an old save that has such a crate, it puts one of its own
+  under the cloth, and its next save keeps that one.
 - **An old save is copied only once.** A build that saves under "progress", after a rollback or in a
   tab that's been left open, doesn't see later moves, and its own aren't taken in.
 - **Typing into a count's open list needs `appearance: base-select`,** which Chromium has had since
@@ -126,7 +128,10 @@ their answers, is only tested. Any other gap is named beside its rule.
   ends, and that each road has plenty of such crates, is only tested.
 - **A full guess can be packed for a friend exactly if it can be worked out.** The code in its link
   opens those bottles, in that order, on that road. The rest of the link, with its By ear setting,
-  is only tested.
+  is only tested, as are older links with a number.
+- **A guess that you pack never opens as the crate that you hold,** right or wrong, and whoever
+  packed yours. That the page then asks first is only tested, as is that a right guess's link looks
+  no more like the one that you were sent than a wrong one's does.
 - **Packing your guess changes nothing that's saved,** and leaves the clipboard alone unless it has
   packed a crate. A bottle that you're holding is put down first, and that move is saved.
 
@@ -189,8 +194,8 @@ These are tested on every case:
   pitches. No person's ear has been tried.
 - **Par is within reach.** Every crate that can be packed has a set of crossings, no more than par,
   that makes it certain. Finding them can take luck (see Limits).
-- **The number in a packed crate's link never spells out its levels,** forward or backward, even
-  with other digits between them.
+- **The number in an older packed link never spells out its levels,** forward or backward, even with
+  other digits between them. A new link has only letters, which is tested on examples.
 - **Each crossing shakes the levels that it always has,** and each road's controls reach just the
   speeds and spacings that the packer counted on.
 
@@ -208,8 +213,8 @@ These are tested on examples:
 - **The page fits from 320 pixels wide,** with Night Run's 45 crossings in the ledger, by ear or
   not.
 - **A link or a saved game always means the same crate.** Twelve seeds on each road are pinned,
-  along with a link to each road and a game as the first version saved it. So are a link on each
-  road, and a save, for crates that were packed by hand.
+  along with a link to each road and a game as the first version saved it. So are links on each
+  road, and a save, for crates that were packed by hand, both with a stamp and without.
 - **Neither the game nor another page loses what it has saved,** whatever that page saves under an
   everyday key. An earlier version's games, stars, badges, first crate and Mute are kept.
 - **If the browser won't copy a link, the page shows it.** test/locked_clipboard.py tries both

@@ -1,11 +1,12 @@
 #!/usr/bin/env python3
 """Checks that the page shows a link that the browser won't copy. A page test can't refuse one."""
+import re
 import sys
 
 sys.dont_write_bytecode = True
 from chromium import open_browser
 
-BUTTONS = [("Pack for a friend", "night-packed-467799"), ("Copy a link to this crate", "night-3")]
+BUTTONS = [("Pack for a friend", "night-packed-[a-z]{10}"), ("Copy a link to this crate", "night-3")]
 TOAST = "document.querySelector('.toast')"
 
 with open_browser() as browser:
@@ -16,5 +17,6 @@ with open_browser() as browser:
                 run(f"player.click('Bottle {slot}, level {level}')")
             run(f"player.click('{button}').then(() => player.until(() => {TOAST}))")
             shown = run(f"{TOAST}.textContent")
-            assert f"This crate is at {browser.origin}/?crate={code}" in shown, shown
+            start = re.escape(f"This crate is at {browser.origin}/?crate=")
+            assert re.search(start + code, shown), shown
             print(f"{button} shows its address.")

@@ -92,6 +92,14 @@ test "a saved crate that was packed by hand still has its bottles, and wins its 
   expect tab.is_visible("Dairy Lane 1 of 3 stars")
 }
 
+test "a saved crate keeps its stamp, so the link that it came by is still its own" {
+  tab = open_tab("/")
+  stamped = save_of_a_packed_crate.replace(`"seed":19720`, `"seed":19720,"stamp":0`)
+  tab.store(:local, saves.progress_key, stamped)
+  tab.visit("/?crate=dairy-packed-bbbbbbgsbm")
+  expect tab.count(css("dialog")) == 0 and tab.is_checked("Bottle 1, level 3")
+}
+
 test "the page starts afresh if what's saved is damaged" {
   tab = open_tab("/")
   tab.store(:local, saves.progress_key, `{"game": {"road": "night", "seed": 1, "bottles": []}}`)

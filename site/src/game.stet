@@ -3,7 +3,7 @@ import json { Json }
 import ./counts { Count, Subject, is_counted, subjects_of, true_counts }
 import ./crate { is_same_or_mirrored, listen }
 import ./deduction
-import ./packing { Packing, Seed, is_distinguishable, sound_alike }
+import ./packing { Packing, Seed, Stamp, is_distinguishable, sound_alike }
 import ./road { Road }
 import ./shaking { Crossing, Level }
 
@@ -13,9 +13,10 @@ pub data GuessBottle { key id: Int, level: Level? = none }
 // The crate isn't kept here, since its packing gives it. That keeps the answer out of what's saved.
 pub type Game {
   pub readonly road: Road,
-  // The packing is in two fields, since older saves have just a seed.
+  // The packing is in three fields, since older saves have just a seed.
   seed: Seed,
   is_packed_by_hand: Bool = false,
+  stamp: Stamp? = none,
   pub readonly bottles: List<GuessBottle>,
   pub readonly heard: List<Crossing> = [],
   pub readonly was_helped: Bool = false,
@@ -53,12 +54,12 @@ pub fn Game.new(road: Road, packing: Packing, is_by_ear: Bool = false) -> Game {
   bottles = List.filled_by(road.slots, id => GuessBottle { id })
   match packing {
     :by_page(seed) => Game { road, seed, is_by_ear, bottles }
-    :by_hand(seed) => Game { road, seed, is_packed_by_hand: true, is_by_ear, bottles }
+    :by_hand(seed, stamp) => Game { road, seed, is_packed_by_hand: true, stamp, is_by_ear, bottles }
   }
 }
 
 pub fn Game.packing(self) -> Packing {
-  if @is_packed_by_hand { :by_hand(@seed) } else { :by_page(@seed) }
+  if @is_packed_by_hand { :by_hand(@seed, @stamp) } else { :by_page(@seed) }
 }
 
 // The player's guess, once every bottle has a level.

@@ -1,49 +1,108 @@
 // A link to a crate has a code such as "moor-4217", which gives its road and its seed. For a crate
-// that was packed by hand, it's such as "moor-packed-316343".
-import ./packing { Packing, Seed, crate_of, pack_by_hand, unpack }
+// that was packed by hand, it's such as "moor-packed-jddvhvkktb", or "moor-packed-316343" if
+// it has no stamp.
+import ./packing { Packing, Seed, Stamp, crate_of, fresh_stamp, pack_by_hand, unpack }
 import ./road { Road }
 import ./shaking { Level }
 
 pub fn code_of(road: Road, packing: Packing) -> Text {
   match packing {
     :by_page(seed) => "{road.name}-{seed}"
-    :by_hand(seed) => "{road.name}-packed-{seed}"
+    :by_hand(seed, none) => "{road.name}-packed-{seed}"
+    :by_hand(seed, some(stamp)) => "{road.name}-packed-{label_of(seed, stamp)}"
   }
 }
 
 pub fn read_code(code: Str) -> (Road, Packing)? {
   (name, some(rest)) = code.cut('-') else return none
   road = try Road.from_name(name)
-  number = rest.strip_prefix("packed-") else return (road, :by_page(try read_seed(rest)))
-  seed = try read_seed(number)
-  if unpack(road, seed) is none { none } else { (road, :by_hand(seed)) }
+  label = rest.strip_prefix("packed-") else return (road, :by_page(try read_seed(rest)))
+  (seed, stamp) = try read_label(label)
+  if unpack(road, seed) is none { none } else { (road, :by_hand(seed, stamp)) }
 }
 
 fn read_seed(number: Str) -> Seed? { Seed.of(try number.to_int()) }
 
+fn read_label(label: Str) -> (Seed, Stamp?)? {
+  if label.size != label_size { return (try read_seed(label), none) }
+  number = try read_letters(label.bytes)
+  stamp = try Stamp.of(number / prime)
+  (try Seed.of((number - stamp * stride).floor_mod(prime)), stamp)
+}
+
+// Links rely on these. The letters have no vowels, so they spell no words, and no digits, so they
+// show neither the levels nor an older link's number.
+const prime = 1_000_003
+const stride = 618_036
+const letters = "bcdfghjkmnpqrstv"
+const label_size = 10
+
+// The stamp shifts the seed, so two labels for the same bottles look no more alike than any others.
+fn label_of(seed: Seed, stamp: Stamp) -> Text {
+  claim read_label(result) == some((seed, some(stamp)))
+
+  spell(stamp * prime + (seed + stamp * stride) % prime, label_size)
+}
+
+// Whether these letters are the number's digits in base 16.
+spec fn is_spelling(text: [u8], number: Int) -> Bool {
+  last = text.last() else return number == 0
+  number >= 0 and last == letters[number % 16] and is_spelling(text[..text.size - 1], number / 16)
+}
+
+fn spell(number: Int, size: Size) -> Text {
+  require number >= 0
+
+  claim result.size == size
+  claim if number < 16.power(size) { is_spelling(result, number) }
+
+  if size == 0 { return "" }
+  var text = spell(number / 16, size - 1)
+  text.push(letters[number % 16])
+  text
+}
+
+fn read_letters(text: [u8]) -> Int? {
+  require text.size <= label_size
+
+  claim every number: Int {
+    if is_spelling(text, number) { result == number }
+  }
+
+  last = text.last() else return 0
+  (try read_letters(text[..text.size - 1])) * 16 + (try letters.bytes.find(last))
+}
+
 // The code for a crate that's packed by hand opens those bottles, in that order, on that road.
-pub proof fn a_friend_gets_what_was_packed(road: Road, crate: [Level]) {
+pub proof fn a_friend_gets_what_was_packed(road: Road, crate: [Level], stamp: Stamp) {
   require road.allows(crate)
 
-  claim if pack_by_hand(road, crate) is some(packing) {
+  claim if pack_by_hand(road, crate, stamp) is some(packing) {
     read_code(code_of(road, packing)) == some((road, packing)) and crate_of(road, packing) == crate
   }
 
   // No road's name has a dash in it.
-  if pack_by_hand(road, crate) is some(:by_hand(seed)) {
-    rest = "packed-{seed}"
-    prove code_of(road, :by_hand(seed)).cut('-') == (road.name, some(rest[..]))
+  if pack_by_hand(road, crate, stamp) is some(:by_hand(seed, _)) {
+    rest = "packed-{label_of(seed, stamp)}"
+    prove code_of(road, :by_hand(seed, stamp)).cut('-') == (road.name, some(rest[..]))
   }
 }
 
 // Packing can't be used to check a guess. Right or wrong, and whoever packed the crate that's held,
-// the code is never that crate's, and the page takes it for another.
-pub proof fn a_packed_guess_is_never_the_held_crate(road: Road, guess: [Level], held: Packing) {
+// the page takes the code for another crate's.
+pub proof fn a_packed_guess_is_never_the_held_crate(
+  road: Road,
+  guess: [Level],
+  held: Packing,
+  drawn: Stamp,
+) {
   require road.allows(guess)
 
-  claim if pack_by_hand(road, guess) is some(packing) {
+  claim if pack_by_hand(road, guess, fresh_stamp(drawn, held)) is some(packing) {
     read_code(code_of(road, packing)) != some((road, held))
   }
+
+  a_friend_gets_what_was_packed(road, guess, fresh_stamp(drawn, held))
 }
 
 test "a code reads back" (road: Road, seed: Seed) {
@@ -51,7 +110,7 @@ test "a code reads back" (road: Road, seed: Seed) {
 }
 
 expect read_code(each("", "moor", "moor-", "moon-1", "moor--1", "moor-1000000", "moor-1-2")) is none
-expect read_code("moor-packed-316343") == some((Road.moor, Packing.by_hand(316_343)))
+expect read_code("moor-packed-316343") == some((Road.moor, Packing.by_hand(316_343, none)))
 
 // These have no number, a number that's cut short, another road's, and that of an unfair crate.
 expect read_code(

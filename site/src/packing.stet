@@ -48,8 +48,18 @@ pub fn pack(road: Road, seed: Seed) -> List<Level> {
   }
 }
 
-// Who packed a crate. On a given road, that and the seed always give the same one.
-pub type Packing = by_page(Seed) | by_hand(Seed)
+// Sets one packing by hand apart from another of the same bottles.
+pub type Stamp = Int where 0 <= it <= 999_999
+
+// Who packed a crate. On a given road, that and the seed always give the same bottles. Older links
+// and saves have no stamp.
+pub type Packing = by_page(Seed) | by_hand(Seed, Stamp?)
+
+// The stamp that was drawn, unless the crate that the player holds has it. This isn't given the
+// guess, so it can't treat a right one differently.
+pub fn fresh_stamp(drawn: Stamp, held: Packing) -> Stamp {
+  if held is :by_hand(_, some(stamp)) and stamp == drawn { (drawn + 1) % 1_000_000 } else { drawn }
+}
 
 // The seed of a crate that's packed by hand is its levels, read as one number and scrambled so that
 // nobody sees them at a glance. Links and saved games rely on this too.
@@ -65,12 +75,12 @@ fn as_number(crate: [Level]) -> Int {
 }
 
 // Packs just these bottles, unless nobody could work them out. They may be all alike.
-pub fn pack_by_hand(road: Road, crate: [Level]) -> Packing? {
+pub fn pack_by_hand(road: Road, crate: [Level], stamp: Stamp) -> Packing? {
   require road.allows(crate)
 
   claim (result is none) == not is_distinguishable(road, crate)
   claim if result is some(packing) {
-    packing is :by_hand(seed) and unpack(road, seed) == crate.list()
+    packing is :by_hand(seed, stamped) and stamped == stamp and unpack(road, seed) == crate.list()
   }
 
   claim if result is some(packing) { crate_of(road, packing) == crate }
@@ -80,7 +90,7 @@ pub fn pack_by_hand(road: Road, crate: [Level]) -> Packing? {
     if road.allows(row) and disguise(row) == disguise(crate) { row == crate }
   }
 
-  if has_twin(road, crate) { none } else { :by_hand(disguise(crate)) }
+  if has_twin(road, crate) { none } else { :by_hand(disguise(crate), stamp) }
 }
 
 // The crate that was packed by hand to get this seed. Most seeds have none.
@@ -100,6 +110,6 @@ pub fn crate_of(road: Road, packing: Packing) -> List<Level> {
 
   match packing {
     :by_page(seed) => pack(road, seed)
-    :by_hand(seed) => unpack(road, seed) else pack(road, seed)
+    :by_hand(seed, _) => unpack(road, seed) else pack(road, seed)
   }
 }

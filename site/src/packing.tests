@@ -57,7 +57,7 @@ test "just the fair crates can be packed by hand, and each comes out as it went 
   rows = road.arrangements()
   for index in 0..rows.size by 1 + rows.size / 1025 * 17 {
     crate = rows[index]
-    expect pack_by_hand(road, crate).map(it => crate_of(road, it))
+    expect pack_by_hand(road, crate, 0).map(it => crate_of(road, it))
       == if fair.has(crate) { some(crate) } else { none }
   }
 }
@@ -66,13 +66,13 @@ test "bottles that are all alike can be packed by hand" {
   road = each(Road.all)
   for level in road.all_levels() {
     crate = List.filled(road.slots, level)
-    expect pack_by_hand(road, crate).map(it => crate_of(road, it)) == some(crate)
+    expect pack_by_hand(road, crate, 0).map(it => crate_of(road, it)) == some(crate)
   }
 }
 
 test "a seed that stands for no fair crate doesn't unpack, and is repacked" {
   seed = disguise(each<List<Level>>([1, 1, 1, 2, 1], [1, 2, 3], [5, 4, 3, 2, 1]))
-  expect unpack(:moor, seed) is none and crate_of(:moor, :by_hand(seed)) == pack(:moor, seed)
+  expect unpack(:moor, seed) is none and crate_of(:moor, :by_hand(seed, none)) == pack(:moor, seed)
 }
 
 // Whether `text` has these levels in order, whatever is between them.

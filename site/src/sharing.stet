@@ -2,7 +2,7 @@
 import browser
 import widgets/toasts
 import ./link
-import ./packing { Packing, pack_by_hand }
+import ./packing { Packing, fresh_stamp, pack_by_hand }
 import ./session
 
 const empty_bottle = "A bottle is still empty. Give each one a level first."
@@ -20,9 +20,11 @@ pub action pack_for_friend() {
   // Nothing is saved, and the clipboard is left alone unless there's a crate to send.
   claim never uses Storage.set
   claim before Clipboard.write(_) { pack_by_hand returned some(_) }
+  claim before pack_by_hand(_, _, used) { fresh_stamp returned used }
 
   guess = session.guess else return refuse(empty_bottle)
-  packing = pack_by_hand(session.road, guess) else return refuse(unfair_crate)
+  stamp = fresh_stamp(Random.below(1_000_000), session.packing)
+  packing = pack_by_hand(session.road, guess, stamp) else return refuse(unfair_crate)
   await offer_link(packing, "the crate that you packed")
 }
 

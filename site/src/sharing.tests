@@ -87,7 +87,8 @@ test "the link keeps By ear, and has neither my counts nor the levels" {
   write_row(tab, 1, "0 1 2 2")
   fill_in(tab, [2, 5, 1, 4, 4, 3])
   link = link_from(tab, "Pack for a friend")
-  expect link == "/?crate=night-packed-467799&by=ear"
+  label = link.replace("/?crate=night-packed-", "").strip_suffix("&by=ear") else ""
+  expect label.size == 10 and label.bytes.all(letter => letter is 'a'..='z')
   friend = open_as("friend", link)
   expect friend.is_checked("By ear") and rows(friend).is_empty()
   set_off(friend, 240, "Wide")

@@ -70,6 +70,7 @@ test "whatever was saved before, the crate in a copied link stays the player's o
 }
 
 test "a link that's already been shared still leads to its crate" {
+  set_time_limit(120s)
   (code, crate) = each(
     ("dairy-6", "1 3 3"),
     ("orchard-0", "2 4 3 3"),
@@ -82,6 +83,11 @@ test "a link that's already been shared still leads to its crate" {
     ("ridge-packed-573675", "5 5 5 5 5"),
     ("night-packed-467799", "2 5 1 4 4 3"),
     ("night-packed-107840", "3 2 1 1 5 4"),
+    ("dairy-packed-bbbbbbgsbm", "1 2 3"),
+    ("orchard-packed-bbbbcncffn", "4 1 1 3"),
+    ("moor-packed-jddvhvkktb", "2 4 1 3 3"),
+    ("ridge-packed-tmsgrhdcct", "5 5 5 5 5"),
+    ("night-packed-kgjpkcpqpr", "2 5 1 4 4 3"),
   )
   tab = open_tab("/?crate={code}")
   fill_in(tab, List.filled(tab.count(css(".picker")), 1))

@@ -56,7 +56,8 @@ class Browser:
     def tab(self, address, helper):
         """Opens a page with empty storage, and yields a function that runs JavaScript in it.
 
-        in_page/player.js and `helper` run before the page's own code does.
+        in_page/player.js and `helper` run before the page's own code does. The function's `call`
+        sends this tab any other command.
         """
         context = self.call("Target.createBrowserContext")
         target = self.call("Target.createTarget", url="about:blank", **context)
@@ -76,6 +77,7 @@ class Browser:
             assert "exceptionDetails" not in reply, (code, reply["exceptionDetails"])
             return reply["result"].get("value")
 
+        run.call = functools.partial(self.call, session=session)
         yield run
         self.call("Target.disposeBrowserContext", **context)
 

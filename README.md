@@ -210,6 +210,9 @@ These are tested on examples:
 - **By ear, nothing that's drawn or labeled tells anything.** The same script plays by ear on two
   pairs of crates that sound different, and all of the markup has to be the same. No real screen
   reader has been tried.
+- **A star that's won is solid, and any other is hollow,** on each tab and in the result.
+  test/star_shapes.py measures pictures of them by brightness alone, light and dark, with the
+  system's forced colors and without.
 - **The page fits from 320 pixels wide,** with Night Run's 45 crossings in the ledger, by ear or
   not.
 - **A link or a saved game always means the same crate.** Twelve seeds on each road are pinned,

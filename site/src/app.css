@@ -30,8 +30,18 @@ h1 { margin: 0; font-size: clamp(1.2rem, 4.6vw, 1.625rem) }
 }
 
 .good-ear :global(svg) { width: 0.6875rem; height: 0.6875rem; stroke-width: 2.75 }
-.best { color: var(--rule); font-size: 0.75rem; line-height: 1 }
+
+/* A star that's won is solid, and any other is hollow, so they differ without color too. */
+.best, .best span { display: flex }
+.best { color: var(--muted-foreground) }
+.best :global(svg) { width: 0.75rem; height: 0.75rem }
 .best .won { color: var(--gold) }
+.best .won :global(svg) { fill: currentColor }
+
+/* The chosen tab keeps the page's own colors, which would be faint on the system's highlight. */
+@media (forced-colors: active) {
+  .best, .best .won { color: inherit }
+}
 
 .board {
   display: grid;

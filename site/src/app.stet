@@ -69,7 +69,9 @@ view RoadLabel(road: Road) {
   <span class="road-name">{first}<span class="wide-only">" {rest else ""}"</span></span>
   <span class="awards">
     <span class="best" role="img" aria-label="{session.stars_on(road)} of 3 stars">
-      for star in 0..3 { <span class.won={star < session.stars_on(road)}>"★"</span> }
+      for star in 0..3 {
+        <span class.won={star < session.stars_on(road)}><Icon name={icons.star}/></span>
+      }
     </span>
     if session.has_good_ear_on(road) {
       <span class="good-ear" role="img" aria-label="Good Ear"><Icon name={icons.ear}/></span>

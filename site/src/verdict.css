@@ -38,6 +38,11 @@ figcaption {
   animation: pop 0.4s var(--delay, 0.3s) backwards;
 }
 
+/* The system's colors leave a picture's own alone, and gold is faint on white. */
+@media (forced-colors: active) {
+  .won .star :global(svg) { fill: currentColor; stroke: currentColor }
+}
+
 .won:nth-child(2) { --delay: 0.55s }
 .won:nth-child(3) { --delay: 0.8s }
 

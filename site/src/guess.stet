@@ -90,19 +90,12 @@ fn keep_shown_order(click: Event) {
   move = copy (@shelf.planned else return)
   if click.target?.as<Element>()?.closest("[data-uses-guess]") is none { return }
   if move.from == move.to or session.move_bottle(move.from.index, move.to.index) {
-    let_go()
+    // Pressing its grip has a screen reader say that it was dropped, and not that it went back.
+    Window.click_match(".shelf .lifted button", 0)
   } else {
     // This tab has just caught up with another, whose guess the player hasn't seen.
     click.stop_propagation()
   }
-}
-
-// Pressing its grip has a screen reader say that the bottle was dropped, and not that it went back.
-action let_go() {
-  skip if running
-
-  grip = document.query_selector(".shelf .lifted button")?.as<HTMLElement>() else return
-  await grip.click()
 }
 
 pub view Guess() {

@@ -27,7 +27,7 @@ select.count-field.some { background: var(--tint); color: var(--ink) }
 select.count-field.blank { border-style: dashed; color: var(--muted-foreground); font-weight: 400 }
 option { background: var(--sheet); color: var(--foreground) }
 
-/* The browser's own list keeps its keys from the page. This one is in the page, which hears them. */
+/* The browser's own list keeps its keys from the page. This one lets the page hear them. */
 @supports (appearance: base-select) {
   select.count-field { display: flex; align-items: center; justify-content: center }
   select.count-field, select.count-field::picker(select) { appearance: base-select }

@@ -19,8 +19,8 @@ task keep_first_seed {
   @first_seed.set(@drawn_seed)
 }
 
-live saved = storage.slot(saves.progress_key, saves.inherited_progress
-  else Progress { game: Game(:dairy, :by_page(@first_seed.value)) })
+live new_progress = Progress { game: Game(:dairy, :by_page(@first_seed.value)) }
+live saved = storage.slot(saves.progress_key, saves.inherited_progress else @new_progress)
 
 // Another page may write over the old save before the player's next move.
 task keep_inherited_progress {

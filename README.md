@@ -80,8 +80,9 @@ click elsewhere sends it back.
 
 ## What's saved
 
-- **The game can share a site with other pages.** It writes only under keys that begin with
-  "bottles-over-the-cattle-grid/". Two copies of it on one site share their save.
+- **The game can share a site with other pages.** It saves only under keys that begin with
+  "bottles-over-the-cattle-grid/", so two copies of it on one site share their save. Stet also notes
+  the newest build, under a key that has the page's own address in it.
 - **An earlier version's save is copied as the page opens,** from "progress", "first_seed" and
   "muted", which are left as they are. "muted" counts only beside one of the other two, since any
   page might have saved it.

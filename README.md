@@ -109,6 +109,11 @@ click elsewhere sends it back.
 - **A damaged save starts afresh.** If any part of it can't be read, every road, star and badge
   goes, with no notice. The old text stays in the browser, and after the next move its key ends in
   "progress.unread".
+- **A second link, opened in another tab, can undo the first with no notice.**
+- **A link with a number that loses its last digit can open another crate.**
+- **A game by ear doesn't say when the browser has no Web Audio.**
+- **While a bottle is held, the ledger and the advice still go by the old order.**
+- **In dark high contrast, the bottles' grips are faint.**
 
 ## The rules, and how they're kept
 
@@ -243,7 +248,7 @@ These are tested on examples:
   set to. Repeating one is free. There's one guess.
 - Levels can repeat, but the page repacks a crate of its own whose bottles are all alike.
 - A link to the crate that a player already has on that road shows their game as it stands, even if
-  its cloth is off.
+  its cloth is off. It leaves that game's By ear setting alone.
 - Fuller bottles rattle at faster rates and sound higher notes. The physics is a game's, and the
   grid isn't drawn to scale.
 

@@ -1,7 +1,7 @@
 import json
-import test_tabs { css, open_blank_tab, open_tab }
+import test_tabs { css, open_tab }
 import ./game { Game }
-import ./helpers { fill_in, go_to, open_with, rows, set_off }
+import ./helpers { fill_in, go_to, open_page, open_with, rows, set_off }
 import ./progress { Progress }
 import ./road { Road }
 import ./saves
@@ -108,9 +108,7 @@ test "the page starts afresh if what's saved is damaged" {
 }
 
 test "opening the page leaves alone a save that it can't read" {
-  tab = open_blank_tab()
-  tab.store(:local, saves.progress_key, "from a later version")
-  tab.visit("/")
+  tab = open_page("/", stored: [(saves.progress_key, "from a later version")])
   expect tab.texts(css(selected_road)) == ["Dairy Lane"]
   expect tab.stored(:local, saves.progress_key) == "from a later version"
 }

@@ -1,7 +1,7 @@
 import random
 import test_tabs { BrowserTab, css, open_blank_tab, open_tab, wait }
 import ./helpers {
-  drive, fill_in, go_to, open_by_ear, rows, set_off, tally, write_row, written_row,
+  drive, fill_in, go_to, open_by_ear, open_page, rows, set_off, tally, write_row, written_row,
 }
 
 with test_tabs
@@ -132,8 +132,7 @@ test "two tabs write in one ledger" {
 test "with every count right, the page gives an ordinary game's numbers, fits and hints" {
   set_time_limit(120s)
   by_ear = open_by_ear("orchard-0")
-  ordinary = open_tab("/?crate=orchard-0", browser: "friend")
-  ordinary.set_frame_rate(10)
+  ordinary = open_page("/?crate=orchard-0", browser: "friend")
 
   // The crate is 2 4 3 3. The first crossing shakes nothing, and the guess fits all but the last.
   for tab in [by_ear, ordinary] { fill_in(tab, [2, 3, 3, 4]) }

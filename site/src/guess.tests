@@ -2,7 +2,7 @@ import json
 import random
 import test_tabs { BrowserTab, css, open_tab, wait }
 import ./helpers {
-  drive, fill_in, go_to, lift_with, link_from, open_as, open_with, set_off, stars, uncovered,
+  drive, fill_in, go_to, lift_with, link_from, open_page, open_with, set_off, stars, uncovered,
 }
 import ./link
 import ./packing { crate_of }
@@ -128,7 +128,7 @@ fn hold_last(tab: BrowserTab) {
 }
 
 test "Lift the cloth judges a bottle that's still held where it's shown" {
-  tab = open_as("player", "/?crate=dairy-0")
+  tab = open_page("/?crate=dairy-0")
   drive(tab, 90, "Close")
   hold_last(tab)
   tab.click("Lift the cloth")
@@ -139,12 +139,12 @@ test "Lift the cloth judges a bottle that's still held where it's shown" {
 
 test "a held bottle is packed, test-driven and kept where it's shown, unless Escape puts it back" {
   set_time_limit(120s)
-  tab = open_as("player", "/?crate=dairy-0")
+  tab = open_page("/?crate=dairy-0")
   hold_last(tab)
   (escapes, guess) = each((false, "2 3 1"), (true, "1 2 3"))
   if escapes { tab.press("escape") }
   if each("Pack for a friend", "Test-drive my guess") == "Pack for a friend" {
-    friend = open_as("friend", link_from(tab, "Pack for a friend"))
+    friend = open_page(link_from(tab, "Pack for a friend"), browser: "friend")
     lift_with(friend, [1, 1, 1])
     expect uncovered(friend) == guess
   } else {
@@ -158,7 +158,7 @@ test "a held bottle is packed, test-driven and kept where it's shown, unless Esc
 }
 
 test "a held bottle that's used is said to be dropped, and any other click still sends it back" {
-  tab = open_as("player", "/?crate=dairy-0")
+  tab = open_page("/?crate=dairy-0")
   hold_last(tab)
   (button, guess, news) =
     each(("Test-drive my guess", "2 3 1", "Dropped"), ("Drive over the grid", "1 2 3", "Canceled"))
@@ -204,7 +204,7 @@ fn guess_used_by(tab: BrowserTab, button: Str, way: Str) -> Text {
 test "whatever's been done to the bottles, the guess that's used and kept is the one on screen" {
   set_time_limit(120s)
   (row, button) = each((0, "Lift the cloth"), (1, "Pack for a friend"), (2, "Test-drive my guess"))
-  tab = open_as("player", "/?crate=orchard-0")
+  tab = open_page("/?crate=orchard-0")
   for round, way in ["mouse", "finger", "enter", "space", "mouse", "finger"] {
     if tab.is_visible("Another crate") { tab.click("Another crate") }
     fill_in(tab, [1, 2, 3, 4])

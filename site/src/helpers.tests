@@ -27,6 +27,20 @@ pub fn fair_crates(road: Road) -> Set<List<Level>> {
   fair
 }
 
+// Opens the page in a new tab, at a frame rate that keeps a crossing quick to test. Each browser
+// has its own storage, and `stored` is put there before the page loads.
+pub fn open_page(address: Str, browser: Str = "tab", stored: [(Str, Str)] = []) -> BrowserTab {
+  tab = open_blank_tab(browser)
+  tab.set_frame_rate(10)
+  for (key, text) in stored { tab.store(:local, key, text) }
+  tab.visit(address)
+  tab
+}
+
+pub fn open_game(game: Game) -> BrowserTab {
+  open_page("/", stored: [(saves.progress_key, json.encode(Progress { game }))])
+}
+
 // Opens the page with this crate under the cloth.
 pub fn open_with(road: Road, crate: [Level]) -> BrowserTab {
   var seed = 0
@@ -34,19 +48,9 @@ pub fn open_with(road: Road, crate: [Level]) -> BrowserTab {
   open_game(Game(road, :by_page(seed)))
 }
 
-pub fn open_game(game: Game) -> BrowserTab {
-  tab = open_blank_tab()
-  tab.set_frame_rate(10)
-  tab.store(:local, saves.progress_key, json.encode(Progress { game }))
-  tab.visit("/")
-  tab
-}
-
-// Opens the crate that has this code in a fresh browser, and turns By ear on.
-pub fn open_by_ear(code: Str, browser: Str = "tab") -> BrowserTab {
-  tab = open_blank_tab(browser)
-  tab.set_frame_rate(10)
-  tab.visit("/?crate={code}")
+// Opens the crate that has this code, and turns By ear on.
+pub fn open_by_ear(code: Str) -> BrowserTab {
+  tab = open_page("/?crate={code}")
   tab.click("By ear")
   tab
 }
@@ -92,14 +96,6 @@ pub fn written_row(tab: BrowserTab, crossing: Int) -> Text {
 fn count_fields(tab: BrowserTab, crossing: Int) -> List<Text> {
   levels = Road.night.all_levels().map(level => "Level {level} bottles, crossing {crossing}")
   levels.filter(label => tab.is_visible(label)) + ["Clinks, crossing {crossing}"]
-}
-
-// Each person has a browser of their own.
-pub fn open_as(person: Str, address: Str) -> BrowserTab {
-  tab = open_blank_tab(person)
-  tab.set_frame_rate(10)
-  tab.visit(address)
-  tab
 }
 
 pub fn link_from(tab: BrowserTab, button: Str) -> Text {

@@ -1,22 +1,13 @@
 import random
 import test_tabs { BrowserTab, css, open_blank_tab, open_tab }
-import ./helpers { go_to, lift_with, link_from, stars, tally, uncovered }
+import ./helpers { go_to, lift_with, link_from, open_page, stars, tally, uncovered }
 
 with test_tabs
-
-// Opens the page in a browser that already holds these texts.
-fn open_beside(stored: [(Str, Str)], address: Str = "/") -> BrowserTab {
-  tab = open_blank_tab()
-  tab.set_frame_rate(10)
-  for (key, text) in stored { tab.store(:local, key, text) }
-  tab.visit(address)
-  tab
-}
 
 fn is_muted(tab: BrowserTab) -> Bool { tab.attribute("Mute", "aria-pressed") == "true" }
 
 test "another page's progress and mine are both kept" {
-  tab = open_beside([("progress", `{"lesson":12}`)], address: "/?crate=dairy-0")
+  tab = open_page("/?crate=dairy-0", stored: [("progress", `{"lesson":12}`)])
   lift_with(tab, [2, 3, 1])
   expect stars(tab) == 1 and tab.stored(:local, "progress") == `{"lesson":12}`
   tab.store(:local, "progress", `{"lesson":13}`)
@@ -39,7 +30,7 @@ const old_save = [
 ].join("")
 
 test "an old save that's only been looked at outlasts another page's" {
-  tab = open_beside([("progress", old_save), ("first_seed", "359800")])
+  tab = open_page("/", stored: [("progress", old_save), ("first_seed", "359800")])
   for _ in 0..2 {
     expect tab.is_visible("Dairy Lane 3 of 3 stars Good Ear")
     expect tally(tab) == "1 crossing, par 4 · 7 arrangements fit"
@@ -54,7 +45,7 @@ test "an old save that's only been looked at outlasts another page's" {
 }
 
 test "an old save is left as it was, and never comes back over newer moves in any tab" {
-  (tab, other) = (open_beside([("progress", old_save)]), open_tab("/"))
+  (tab, other) = (open_page("/", stored: [("progress", old_save)]), open_tab("/"))
   tab.click("Bottle 1, level 4")
   other.click("Bottle 2, level 1")
   third = open_tab("/")
@@ -72,7 +63,7 @@ test "an old save opens even if there's no room to copy it" {
 
 test "an earlier version's first crate and Mute are kept, though no move was saved" {
   (muted, later) = each(("true", "false"), ("false", "true"))
-  tab = open_beside([("first_seed", "4217"), ("muted", muted)])
+  tab = open_page("/", stored: [("first_seed", "4217"), ("muted", muted)])
   for _ in 0..2 {
     expect "{is_muted(tab)}" == muted
     expect link_from(tab, "Copy a link to this crate") == "/?crate=dairy-4217"
@@ -83,7 +74,7 @@ test "an earlier version's first crate and Mute are kept, though no move was sav
 }
 
 test "a new player isn't muted by another page's setting" {
-  tab = open_beside([("muted", "true"), ("progress", `{"lesson":12}`)])
+  tab = open_page("/", stored: [("muted", "true"), ("progress", `{"lesson":12}`)])
   expect not is_muted(tab)
   tab.reload()
   expect not is_muted(tab)
@@ -100,7 +91,7 @@ test "whatever other pages save, and whenever, neither they nor the game lose an
     for key in ["progress", "muted"] { theirs[key] = other_texts[seed - 1] }
   }
 
-  tab = open_beside(theirs.map((key, text) => (key[..], text[..])))
+  tab = open_page("/", stored: theirs.map((key, text) => (key[..], text[..])))
   for move in ["Mute", "Drive over the grid", "Bottle 1, level 2", "Mute", "Bottle 2, level 3"] {
     tab.reload()
     before = tab.screen()

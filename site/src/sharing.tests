@@ -1,6 +1,6 @@
 import test_tabs { BrowserTab, css, wait }
 import ./helpers {
-  drive, fill_in, go_to, lanes, lift_with, link_from, open_as, open_by_ear, rows, set_off, stars,
+  drive, fill_in, go_to, lanes, lift_with, link_from, open_by_ear, open_page, rows, set_off, stars,
   tally, uncovered, write_row,
 }
 import ./road { Road }
@@ -10,7 +10,7 @@ import ./shaking { Level }
 with test_tabs
 
 fn packed_link(code: Str, guess: [Level]) -> Text {
-  tab = open_as("packer", "/?crate={code}")
+  tab = open_page("/?crate={code}")
   fill_in(tab, guess)
   link_from(tab, "Pack for a friend")
 }
@@ -19,7 +19,7 @@ fn toasts_in(tab: BrowserTab) -> Text { tab.texts(css(".toast")).join(" ") }
 
 test "a friend finds my guess under their cloth, and can win every star" {
   link = packed_link("dairy-0", [1, 2, 3])
-  friend = open_as("friend", link)
+  friend = open_page(link, browser: "friend")
   expect uncovered(friend) == "" and friend.count(css(".mark :checked")) == 0
   expect tally(friend) == "0 crossings, par 3 · 18 arrangements fit"
   expect not friend.is_checked("By ear")
@@ -36,13 +36,13 @@ test "a friend finds my guess under their cloth, and can win every star" {
 }
 
 test "packing for a friend leaves my own game as it was" {
-  tab = open_as("packer", "/?crate=dairy-0")
+  tab = open_page("/?crate=dairy-0")
   drive(tab, 90, "Close")
   fill_in(tab, [1, 2, 3])
   saved = tab.stored(:local, saves.progress_key)
   link = link_from(tab, "Pack for a friend")
   expect toasts_in(tab).starts_with("Link copied. A friend who opens it gets the crate that you")
-  expect tally(open_as("friend", link)) == "0 crossings, par 3 · 18 arrangements fit"
+  expect tally(open_page(link, browser: "friend")) == "0 crossings, par 3 · 18 arrangements fit"
   for _ in 0..2 {
     expect tab.stored(:local, saves.progress_key) == saved
     expect rows(tab).size == 1 and tab.texts(css(".fit")) == ["1 clink"]
@@ -55,7 +55,7 @@ test "packing for a friend leaves my own game as it was" {
 }
 
 test "packing doesn't cut a crossing short" {
-  tab = open_as("packer", "/?crate=dairy-0")
+  tab = open_page("/?crate=dairy-0")
   fill_in(tab, [1, 2, 3])
   set_off(tab, 90, "Close")
   tab.click("Pack for a friend")
@@ -65,7 +65,7 @@ test "packing doesn't cut a crossing short" {
 }
 
 test "a friend's game is saved, and Copy a link passes its crate on" {
-  friend = open_as("friend", packed_link("orchard-0", [4, 1, 1, 3]))
+  friend = open_page(packed_link("orchard-0", [4, 1, 1, 3]), browser: "friend")
   drive(friend, 90, "Close")
   for _ in 0..2 {
     expect lanes(friend, "Crossing 1") == ["Level 1 2 bottles", "Level 2 none", "Clinks 1 pair"]
@@ -75,7 +75,7 @@ test "a friend's game is saved, and Copy a link passes its crate on" {
     go_to(friend, "Orchard Track")
   }
 
-  third = open_as("third", link_from(friend, "Copy a link to this crate"))
+  third = open_page(link_from(friend, "Copy a link to this crate"), browser: "third")
   expect rows(third).is_empty()
   lift_with(third, [1, 1, 1, 1])
   expect uncovered(third) == "4 1 1 3"
@@ -89,7 +89,7 @@ test "the link keeps By ear, and has neither my counts nor the levels" {
   link = link_from(tab, "Pack for a friend")
   label = link.replace("/?crate=night-packed-", "").strip_suffix("&by=ear") else ""
   expect label.size == 10 and label.bytes.all(letter => letter is 'a'..='z')
-  friend = open_as("friend", link)
+  friend = open_page(link, browser: "friend")
   expect friend.is_checked("By ear") and rows(friend).is_empty()
   set_off(friend, 240, "Wide")
   expect helpers.written_row(friend, 1) == "? ? ? ?"
@@ -100,7 +100,7 @@ test "the link keeps By ear, and has neither my counts nor the levels" {
 }
 
 test "a friend can take a hint and win Good Ear, even on bottles that are all alike" {
-  friend = open_as("friend", packed_link("dairy-0", [2, 2, 2]))
+  friend = open_page(packed_link("dairy-0", [2, 2, 2]), browser: "friend")
   friend.click("By ear")
   friend.click("Hint")
   friend.click("Ask")
@@ -113,7 +113,7 @@ test "a friend can take a hint and win Good Ear, even on bottles that are all al
 
 test "the link asks before it replaces a game, and not once that game is its own" {
   link = packed_link("moor-0", [2, 4, 1, 3, 3])
-  friend = open_as("friend", "/?crate=moor-1")
+  friend = open_page("/?crate=moor-1", browser: "friend")
   drive(friend, 90, "Close")
   saved = friend.stored(:local, saves.progress_key)
   friend.visit(link)
@@ -131,13 +131,13 @@ test "the link asks before it replaces a game, and not once that game is its own
 }
 
 test "bottles are packed where they've been moved to, even if they're all alike" {
-  tab = open_as("packer", "/?crate=dairy-0")
+  tab = open_page("/?crate=dairy-0")
   (guess, moved) = each<(List<Level>, Str)>(([1, 2, 3], "2 1 3"), ([2, 2, 2], "2 2 2"))
   fill_in(tab, guess)
   tab.press_in("Move Bottle 1", "space")
   tab.press("right")
   tab.press("space")
-  friend = open_as("friend", link_from(tab, "Pack for a friend"))
+  friend = open_page(link_from(tab, "Pack for a friend"), browser: "friend")
   lift_with(friend, [1, 1, 1])
   expect uncovered(friend) == moved
 }
@@ -148,7 +148,7 @@ test "with an empty bottle or an unfair crate, the page says why and copies noth
     ("dairy-0", [1, 2], "still empty"),
     ("moor-0", [1, 2, 3, 1, 4], "sounds the same on every crossing"),
   )
-  tab = open_as("packer", "/?crate={code}")
+  tab = open_page("/?crate={code}")
   fill_in(tab, guess)
   tab.set_clipboard("a shopping list")
   saved = tab.stored(:local, saves.progress_key)
@@ -158,7 +158,7 @@ test "with an empty bottle or an unfair crate, the page says why and copies noth
 }
 
 test "on every road and at any width, the bottles stand between the button and Lift the cloth" {
-  tab = open_as("packer", "/")
+  tab = open_page("/")
   for road in Road.all {
     go_to(tab, road.title)
     for width in [320, 481, 929, 1280] {
@@ -180,7 +180,7 @@ fn asks_first(tab: BrowserTab, link: Str) -> Bool {
 test "packing a guess doesn't tell whether it's my friend's crate" {
   set_time_limit(120s)
   sent = "/?crate=dairy-packed-19720"
-  tab = open_as("player", sent)
+  tab = open_page(sent)
   drive(tab, 90, "Close")
   guesses: List<List<Level>> = [[1, 2, 3], [2, 1, 3]]
   for guess in guesses {
@@ -197,14 +197,14 @@ test "packing a guess doesn't tell whether it's my friend's crate" {
 test "a friend can't check a guess, though their link shows their game and can be passed on" {
   set_time_limit(120s)
   sent = packed_link("dairy-packed-19720", [1, 2, 3])
-  friend = open_as("friend", sent)
+  friend = open_page(sent, browser: "friend")
   drive(friend, 90, "Close")
   expect not asks_first(friend, sent) and rows(friend).size == 1
   fill_in(friend, [1, 2, 3])
   expect asks_first(friend, link_from(friend, "Pack for a friend"))
   passed_on = link_from(friend, "Copy a link to this crate")
   expect passed_on == sent
-  third = open_as("third", passed_on)
+  third = open_page(passed_on, browser: "third")
   lift_with(third, [1, 1, 1])
   expect uncovered(third) == "1 2 3"
 }

@@ -1,5 +1,5 @@
 import test_tabs
-import ./helpers { drive, fill_in, go_to, lanes, open_by_ear, open_with, set_off, write_row }
+import ./helpers { drive, fill_in, go_to, open_by_ear, open_with, set_off, write_row }
 
 type FakeSpeaker {}
 

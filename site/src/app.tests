@@ -1,7 +1,7 @@
 import json
 import test_tabs { css, open_tab }
 import ./game { Game }
-import ./helpers { fill_in, go_to, open_page, open_with, rows, set_off }
+import ./helpers { fill_in, go_to, open_page, open_with, rows, save_in, set_off, set_save }
 import ./progress { Progress }
 import ./road { Road }
 import ./saves
@@ -40,7 +40,7 @@ test "every road keeps its own game while the others are played" {
 test "every road's tab has room for Good Ear on a small phone" {
   tab = open_tab("/")
   progress = Progress { game: Game(:dairy, :by_page(0)), good_ears: Road.all }
-  tab.store(:local, saves.progress_key, json.encode(progress))
+  set_save(tab, json.encode(progress))
   tab.resize(320, 740)
   expect tab.count(css(".good-ear")) == 5 and not tab.overflows_horizontally(css("html, .roads"))
 }
@@ -95,14 +95,14 @@ test "a saved crate that was packed by hand still has its bottles, and wins its 
 test "a saved crate keeps its stamp, so the link that it came by is still its own" {
   tab = open_tab("/")
   stamped = save_of_a_packed_crate.replace(`"seed":19720`, `"seed":19720,"stamp":0`)
-  tab.store(:local, saves.progress_key, stamped)
+  set_save(tab, stamped)
   tab.visit("/?crate=dairy-packed-bbbbbbgsbm")
   expect tab.count(css("dialog")) == 0 and tab.is_checked("Bottle 1, level 3")
 }
 
 test "the page starts afresh if what's saved is damaged" {
   tab = open_tab("/")
-  tab.store(:local, saves.progress_key, `{"game": {"road": "night", "seed": 1, "bottles": []}}`)
+  set_save(tab, `{"game": {"road": "night", "seed": 1, "bottles": []}}`)
   tab.reload()
   expect tab.texts(css(selected_road)) == ["Dairy Lane"]
 }
@@ -110,7 +110,7 @@ test "the page starts afresh if what's saved is damaged" {
 test "opening the page leaves alone a save that it can't read" {
   tab = open_page("/", stored: [(saves.progress_key, "from a later version")])
   expect tab.texts(css(selected_road)) == ["Dairy Lane"]
-  expect tab.stored(:local, saves.progress_key) == "from a later version"
+  expect save_in(tab) == "from a later version"
 }
 
 test "the page can be played when nothing can be saved" {

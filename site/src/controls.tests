@@ -1,8 +1,10 @@
 import test_tabs { BrowserTab, css, open_tab, wait }
-import ./helpers { drive, fill_in, go_to, open_by_ear, open_with, rows, set_off, tally, write_row }
+import ./helpers {
+  drive, every_star, go_to, lift_with, open_by_ear, open_with, rows, save_in, set_off, stars_won,
+  tally, write_row,
+}
 import ./packing { pack }
 import ./road { Road }
-import ./saves
 import ./shaking { Crossing }
 
 with test_tabs
@@ -71,9 +73,8 @@ test "a hint sets up the crossing that settles it, and costs the third star" {
   tab.click("Drive over the grid")
   wait(6s)
   expect tally(tab) == "2 crossings, par 3 · only one arrangement fits"
-  fill_in(tab, [2, 1, 3])
-  tab.click("Lift the cloth")
-  expect tab.texts(css("#verdict .won b")) == ["Right", "Certain"]
+  lift_with(tab, [2, 1, 3])
+  expect stars_won(tab) == ["Right", "Certain"]
 }
 
 test "a hint costs nothing if it's declined, or if there's nothing left to learn" {
@@ -85,9 +86,8 @@ test "a hint costs nothing if it's declined, or if there's nothing left to learn
   drive(tab, 150, "Close")
   tab.click("Hint")
   expect tab.is_visible("You've heard enough. Only one arrangement fits your traces.")
-  fill_in(tab, [2, 1, 3])
-  tab.click("Lift the cloth")
-  expect tab.count(css("#verdict .won")) == 3
+  lift_with(tab, [2, 1, 3])
+  expect stars_won(tab) == every_star
 }
 
 test "by ear, a hint that only asks for blanks or says that nothing can help is free" {
@@ -105,9 +105,8 @@ test "by ear, a hint that only asks for blanks or says that nothing can help is 
     expect tab.is_visible(answer) and tab.count(css("dialog")) == 0
   }
 
-  fill_in(tab, [2, 3, 1])
-  tab.click("Lift the cloth")
-  expect tab.count(css("#verdict .won")) == 3
+  lift_with(tab, [2, 3, 1])
+  expect stars_won(tab) == every_star
 }
 
 // They're 1 1 1 4 1 and 1 1 4 1 1.
@@ -116,12 +115,12 @@ test "by ear, no crossing can help if the counts leave two arrangements that sou
   drive(tab, 270, "Wide")
   write_row(tab, 1, "4 0 0 2")
   expect tally(tab) == "1 crossing, par 5 · 2 arrangements fit"
-  saved = tab.stored(:local, saves.progress_key)
+  saved = save_in(tab)
   tab.click("Hint")
   expect tab.is_visible(
     "No crossing can help, since the arrangements that are left all sound alike."
   )
-  expect tab.stored(:local, saves.progress_key) == saved and tab.value("Speed") == "270"
+  expect save_in(tab) == saved and tab.value("Speed") == "270"
 }
 
 // With its true counts, this crate would need no hint.
@@ -133,9 +132,8 @@ test "by ear, a hint follows a wrong count, and costs the third star" {
   tab.click("Ask")
   expect tab.is_visible("Try shaking levels 2 and 3. The controls are set.")
   write_row(tab, 1, "1 1 0")
-  fill_in(tab, [2, 3, 1])
-  tab.click("Lift the cloth")
-  expect tab.texts(css("#verdict .won b")) == ["Right", "Certain"]
+  lift_with(tab, [2, 3, 1])
+  expect stars_won(tab) == ["Right", "Certain"]
 }
 
 test "the slider stays put while the forecast changes" {

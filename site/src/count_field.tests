@@ -1,7 +1,8 @@
 import random
 import test_tabs { BrowserTab, css, open_blank_tab, open_tab, wait }
 import ./helpers {
-  drive, fill_in, go_to, open_by_ear, open_page, rows, set_off, tally, write_row, written_row,
+  drive, every_star, fill_in, go_to, lift_with, open_by_ear, open_page, rows, set_off, stars_won,
+  tally, write_row, written_row,
 }
 
 with test_tabs
@@ -53,8 +54,7 @@ test "a blank rules nothing out, but its row never fits" {
     expect marks(tab) == [fit, advice]
   }
 
-  fill_in(tab, [3, 3, 3])
-  tab.click("Lift the cloth")
+  lift_with(tab, [3, 3, 3])
   expect tab.is_visible("Not this time")
 }
 
@@ -75,7 +75,7 @@ test "a right guess that a wrong count rules out gets the warning, and then all 
   tab.click("Lift the cloth")
   expect tab.is_visible("You get one guess. It doesn't fit crossing 1.")
   tab.click("Lift it")
-  expect tab.count(css("#verdict .won")) == 3 and tab.count(css(".count-field")) == 0
+  expect stars_won(tab) == every_star and tab.count(css(".count-field")) == 0
 }
 
 test "rows share their levels' counts, which outlast a reload and a visit to another road" {

@@ -1,14 +1,12 @@
-import json
 import random
 import test_tabs { BrowserTab, css, open_tab, wait }
 import ./helpers {
-  drive, fill_in, go_to, lift_with, link_from, open_page, open_with, set_off, stars, uncovered,
+  drive, every_star, fill_in, go_to, lift_with, link_from, open_page, open_with, saved_game,
+  set_off, stars_won, uncovered,
 }
 import ./link
 import ./packing { crate_of }
-import ./progress { Progress }
 import ./road { Road }
-import ./saves
 
 with test_tabs
 
@@ -134,7 +132,7 @@ test "Lift the cloth judges a bottle that's still held where it's shown" {
   tab.click("Lift the cloth")
   expect tab.count(css("dialog")) == 0
   expect tab.texts(css("figure")) == ["Under the cloth 2 3 1", "Your guess 2 3 1"]
-  expect stars(tab) == 3
+  expect stars_won(tab) == every_star
 }
 
 test "a held bottle is packed, test-driven and kept where it's shown, unless Escape puts it back" {
@@ -144,7 +142,7 @@ test "a held bottle is packed, test-driven and kept where it's shown, unless Esc
   (escapes, guess) = each((false, "2 3 1"), (true, "1 2 3"))
   if escapes { tab.press("escape") }
   if each("Pack for a friend", "Test-drive my guess") == "Pack for a friend" {
-    friend = open_page(link_from(tab, "Pack for a friend"), browser: "friend")
+    friend = open_page(link_from(tab, button: "Pack for a friend"), browser: "friend")
     lift_with(friend, [1, 1, 1])
     expect uncovered(friend) == guess
   } else {
@@ -211,8 +209,7 @@ test "whatever's been done to the bottles, the guess that's used and kept is the
     shuffle_bottles(tab, seed: row * 10 + round)
     shown = shown_guess(tab)
     expect guess_used_by(tab, button, way) == shown
-    kept =
-      json.decode<Progress>(tab.stored(:local, saves.progress_key) else "").game.guess() else []
+    kept = saved_game(tab)?.guess() else []
     expect kept.map(level => "{level}").join(" ") == shown
   }
 }

@@ -38,7 +38,7 @@ pub fn open_page(address: Str, browser: Str = "tab", stored: [(Str, Str)] = []) 
 }
 
 pub fn open_game(game: Game) -> BrowserTab {
-  open_page("/", stored: [(saves.progress_key, json.encode(Progress { game }))])
+  open_page("/", stored: [(saves.progress_key, save_of(game))])
 }
 
 // Opens the page with this crate under the cloth.
@@ -98,17 +98,35 @@ fn count_fields(tab: BrowserTab, crossing: Int) -> List<Text> {
   levels.filter(label => tab.is_visible(label)) + ["Clinks, crossing {crossing}"]
 }
 
-pub fn link_from(tab: BrowserTab, button: Str) -> Text {
-  tab.click(button)
-  (_, some(query)) = (tab.copied() else "").cut('?') else panic("no link was copied")
-  "/?{query}"
-}
-
 pub fn lift_with(tab: BrowserTab, guess: [Level]) {
   fill_in(tab, guess)
   tab.click("Lift the cloth")
 }
 
+// The levels of the bottles on the truck, which are drawn only if they have no cloth.
 pub fn uncovered(tab: BrowserTab) -> Text { tab.texts(css(".slot text")).join(" ") }
 
-pub fn stars(tab: BrowserTab) -> Int { tab.count(css("#verdict .won")) }
+pub const every_star: List<Text> = ["Right", "Certain", "Thrifty"]
+
+// The stars that the result shows as won.
+pub fn stars_won(tab: BrowserTab) -> List<Text> { tab.texts(css("#verdict .won b")) }
+
+// Presses a button that copies a link, and gives that link from its path on.
+pub fn link_from(tab: BrowserTab, button: Str = "Copy a link to this crate") -> Text {
+  tab.click(button)
+  (_, some(address)) = (tab.copied() else "").cut_text("://") else panic("no link was copied")
+  (_, some(path)) = address.cut('/') else panic("the link has no path")
+  "/{path}"
+}
+
+pub fn save_in(tab: BrowserTab) -> Text? { tab.stored(:local, saves.progress_key) }
+
+pub fn saved_game(tab: BrowserTab) -> Game? { json.try_decode<Progress>(try save_in(tab))?.game }
+
+// Replaces the save, as another tab would. A tab that's frozen in the background doesn't hear of
+// it.
+pub fn set_save(tab: BrowserTab, text: Str?, is_heard: Bool = true) {
+  tab.store(:local, saves.progress_key, text, is_heard: is_heard)
+}
+
+pub fn save_of(game: Game) -> Text { json.encode(Progress { game }) }

@@ -1,7 +1,5 @@
-import test_tabs { BrowserTab, css, open_tab }
-import ./helpers { fill_in, go_to, open_by_ear, set_off }
-import ./saves
-import ./shaking { Level }
+import test_tabs { css, open_tab }
+import ./helpers { fill_in, go_to, lift_with, open_by_ear, save_in, set_off }
 
 with test_tabs
 
@@ -28,10 +26,10 @@ test "an ordinary game can't go by ear after a crossing" {
 test "after a crossing, turning it off asks first and is for good" {
   tab = open_by_ear("dairy-0")
   set_off(tab, 90, "Close")
-  saved = tab.stored(:local, saves.progress_key)
+  saved = save_in(tab)
   tab.click("By ear")
   tab.click("Keep listening")
-  expect tab.is_checked("By ear") and tab.stored(:local, saves.progress_key) == saved
+  expect tab.is_checked("By ear") and save_in(tab) == saved
   tab.click("By ear")
   tab.click("Turn it off")
   expect tab.is_disabled("By ear") and not tab.is_checked("By ear")
@@ -43,13 +41,8 @@ test "lifting the cloth locks the switch, even with no crossing" {
   tab = open_tab("/")
   is_on = each(true, false)
   if is_on { tab.click("By ear") }
-  lift_on(tab, [1, 1, 1])
+  lift_with(tab, [1, 1, 1])
   expect tab.is_disabled("By ear") and tab.is_checked("By ear") == is_on
-}
-
-fn lift_on(tab: BrowserTab, guess: [Level]) {
-  fill_in(tab, guess)
-  tab.click("Lift the cloth")
 }
 
 test "a new game starts with the setting of the game just left" {
@@ -59,14 +52,14 @@ test "a new game starts with the setting of the game just left" {
 
   // Orchard Track has a finished game with the other setting.
   if not is_on { tab.click("By ear") }
-  lift_on(tab, [1, 1, 1, 1])
+  lift_with(tab, [1, 1, 1, 1])
   tab.visit("/?crate=dairy-0")
   if is_on { tab.click("By ear") }
   match each("New crate", "Moor Road", "Another crate", "On to Orchard Track") {
     "New crate" => tab.click("New crate")
     "Moor Road" => go_to(tab, "Moor Road")
     button => {
-      lift_on(tab, [2, 3, 1])
+      lift_with(tab, [2, 3, 1])
       tab.click(button)
     }
   }

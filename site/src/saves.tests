@@ -1,6 +1,6 @@
 import random
 import test_tabs { BrowserTab, css, open_blank_tab, open_tab }
-import ./helpers { go_to, lift_with, link_from, open_page, stars, tally, uncovered }
+import ./helpers { every_star, go_to, lift_with, link_from, open_page, stars_won, tally, uncovered }
 
 with test_tabs
 
@@ -9,11 +9,13 @@ fn is_muted(tab: BrowserTab) -> Bool { tab.attribute("Mute", "aria-pressed") == 
 test "another page's progress and mine are both kept" {
   tab = open_page("/?crate=dairy-0", stored: [("progress", `{"lesson":12}`)])
   lift_with(tab, [2, 3, 1])
-  expect stars(tab) == 1 and tab.stored(:local, "progress") == `{"lesson":12}`
+  expect stars_won(tab) == ["Right"] and tab.stored(:local, "progress") == `{"lesson":12}`
   tab.store(:local, "progress", `{"lesson":13}`)
   tab.store(:local, "muted", "true")
   tab.reload()
-  expect stars(tab) == 1 and tab.is_visible("Dairy Lane 1 of 3 stars") and not is_muted(tab)
+  expect stars_won(tab) == ["Right"]
+    and tab.is_visible("Dairy Lane 1 of 3 stars")
+    and not is_muted(tab)
   expect tab.stored(:local, "progress") == `{"lesson":13}` and tab.stored(:local, "muted") == "true"
 }
 
@@ -41,7 +43,7 @@ test "an old save that's only been looked at outlasts another page's" {
   lift_with(tab, [4, 1, 1, 3])
   expect uncovered(tab) == "4 1 1 3"
   go_to(tab, "Dairy Lane")
-  expect stars(tab) == 3 and tab.texts(css("#counts-right")) == ["3 of 3 counts right"]
+  expect stars_won(tab) == every_star and tab.texts(css("#counts-right")) == ["3 of 3 counts right"]
 }
 
 test "an old save is left as it was, and never comes back over newer moves in any tab" {
@@ -66,7 +68,7 @@ test "an earlier version's first crate and Mute are kept, though no move was sav
   tab = open_page("/", stored: [("first_seed", "4217"), ("muted", muted)])
   for _ in 0..2 {
     expect "{is_muted(tab)}" == muted
-    expect link_from(tab, "Copy a link to this crate") == "/?crate=dairy-4217"
+    expect link_from(tab) == "/?crate=dairy-4217"
     tab.store(:local, "muted", later)
     tab.store(:local, "first_seed", "7")
     tab.reload()

@@ -1,5 +1,5 @@
 import test_tabs { css, open_tab, wait }
-import ./helpers { fill_in, go_to, lanes, open_with, set_off, tally }
+import ./helpers { fill_in, go_to, lanes, open_with, set_off, tally, uncovered }
 
 with test_tabs
 
@@ -35,7 +35,7 @@ test "a test drive shows the guess and its own trace, and costs nothing" {
   tab.click("Test-drive my guess")
   wait(1500ms)
   expect tab.is_visible("Test drive: this is your guess")
-  expect tab.texts(css(".slot text")) == ["1", "1", "3"]
+  expect uncovered(tab) == "1 1 3"
   expect tab.texts(css(".slot.shaking text")) == ["1", "1"]
   wait(3s)
   expect lanes(tab, "Test drive of 1 1 3") == ["Level 1 2 bottles", "Level 2 none", "Clinks 1 pair"]

@@ -1,10 +1,9 @@
 import test_tabs { BrowserTab, css, wait }
 import ./helpers {
-  drive, fill_in, go_to, lanes, lift_with, link_from, open_by_ear, open_page, rows, set_off, stars,
-  tally, uncovered, write_row,
+  drive, every_star, fill_in, go_to, lanes, lift_with, link_from, open_by_ear, open_page, rows,
+  save_in, set_off, stars_won, tally, uncovered, write_row, written_row,
 }
 import ./road { Road }
-import ./saves
 import ./shaking { Level }
 
 with test_tabs
@@ -12,7 +11,7 @@ with test_tabs
 fn packed_link(code: Str, guess: [Level]) -> Text {
   tab = open_page("/?crate={code}")
   fill_in(tab, guess)
-  link_from(tab, "Pack for a friend")
+  link_from(tab, button: "Pack for a friend")
 }
 
 fn toasts_in(tab: BrowserTab) -> Text { tab.texts(css(".toast")).join(" ") }
@@ -29,29 +28,29 @@ test "a friend finds my guess under their cloth, and can win every star" {
   drive(friend, 150, "Close")
   expect tally(friend) == "2 crossings, par 3 · only one arrangement fits"
   lift_with(friend, [3, 2, 1])
-  expect stars(friend) == 3 and uncovered(friend) == "1 2 3"
+  expect stars_won(friend) == every_star and uncovered(friend) == "1 2 3"
   expect friend.is_visible("Dairy Lane 3 of 3 stars")
   friend.click("Another crate")
-  expect not link_from(friend, "Copy a link to this crate").contains("packed")
+  expect not link_from(friend).contains("packed")
 }
 
 test "packing for a friend leaves my own game as it was" {
   tab = open_page("/?crate=dairy-0")
   drive(tab, 90, "Close")
   fill_in(tab, [1, 2, 3])
-  saved = tab.stored(:local, saves.progress_key)
-  link = link_from(tab, "Pack for a friend")
+  saved = save_in(tab)
+  link = link_from(tab, button: "Pack for a friend")
   expect toasts_in(tab).starts_with("Link copied. A friend who opens it gets the crate that you")
   expect tally(open_page(link, browser: "friend")) == "0 crossings, par 3 · 18 arrangements fit"
   for _ in 0..2 {
-    expect tab.stored(:local, saves.progress_key) == saved
+    expect save_in(tab) == saved
     expect rows(tab).size == 1 and tab.texts(css(".fit")) == ["1 clink"]
     expect tab.texts(css(".mark:has(:checked)")) == ["1", "2", "3"]
     tab.reload()
   }
 
   lift_with(tab, [2, 3, 1])
-  expect stars(tab) == 3
+  expect stars_won(tab) == every_star
 }
 
 test "packing doesn't cut a crossing short" {
@@ -75,7 +74,7 @@ test "a friend's game is saved, and Copy a link passes its crate on" {
     go_to(friend, "Orchard Track")
   }
 
-  third = open_page(link_from(friend, "Copy a link to this crate"), browser: "third")
+  third = open_page(link_from(friend), browser: "third")
   expect rows(third).is_empty()
   lift_with(third, [1, 1, 1, 1])
   expect uncovered(third) == "4 1 1 3"
@@ -86,17 +85,17 @@ test "the link keeps By ear, and has neither my counts nor the levels" {
   set_off(tab, 240, "Wide")
   write_row(tab, 1, "0 1 2 2")
   fill_in(tab, [2, 5, 1, 4, 4, 3])
-  link = link_from(tab, "Pack for a friend")
+  link = link_from(tab, button: "Pack for a friend")
   label = link.replace("/?crate=night-packed-", "").strip_suffix("&by=ear") else ""
   expect label.size == 10 and label.bytes.all(letter => letter is 'a'..='z')
   friend = open_page(link, browser: "friend")
   expect friend.is_checked("By ear") and rows(friend).is_empty()
   set_off(friend, 240, "Wide")
-  expect helpers.written_row(friend, 1) == "? ? ? ?"
+  expect written_row(friend, 1) == "? ? ? ?"
   write_row(friend, 1, "1 1 1 0")
   expect tally(friend) == "1 crossing, par 7 · 96 arrangements fit"
   lift_with(friend, [2, 5, 1, 4, 4, 3])
-  expect stars(friend) == 1 and friend.is_visible("4 of 4 counts right")
+  expect stars_won(friend) == ["Right"] and friend.is_visible("4 of 4 counts right")
 }
 
 test "a friend can take a hint and win Good Ear, even on bottles that are all alike" {
@@ -108,17 +107,18 @@ test "a friend can take a hint and win Good Ear, even on bottles that are all al
   friend.click("Drive over the grid")
   write_row(friend, 1, "0 3 2")
   lift_with(friend, [2, 2, 2])
-  expect stars(friend) == 2 and friend.is_visible("Dairy Lane 2 of 3 stars Good Ear")
+  expect stars_won(friend) == ["Right", "Certain"]
+    and friend.is_visible("Dairy Lane 2 of 3 stars Good Ear")
 }
 
 test "the link asks before it replaces a game, and not once that game is its own" {
   link = packed_link("moor-0", [2, 4, 1, 3, 3])
   friend = open_page("/?crate=moor-1", browser: "friend")
   drive(friend, 90, "Close")
-  saved = friend.stored(:local, saves.progress_key)
+  saved = save_in(friend)
   friend.visit(link)
   friend.click("Cancel")
-  expect friend.stored(:local, saves.progress_key) == saved
+  expect save_in(friend) == saved
   friend.visit(link)
   friend.click("Swap crates")
   drive(friend, 150, "Close")
@@ -137,7 +137,7 @@ test "bottles are packed where they've been moved to, even if they're all alike"
   tab.press_in("Move Bottle 1", "space")
   tab.press("right")
   tab.press("space")
-  friend = open_page(link_from(tab, "Pack for a friend"), browser: "friend")
+  friend = open_page(link_from(tab, button: "Pack for a friend"), browser: "friend")
   lift_with(friend, [1, 1, 1])
   expect uncovered(friend) == moved
 }
@@ -151,10 +151,10 @@ test "with an empty bottle or an unfair crate, the page says why and copies noth
   tab = open_page("/?crate={code}")
   fill_in(tab, guess)
   tab.set_clipboard("a shopping list")
-  saved = tab.stored(:local, saves.progress_key)
+  saved = save_in(tab)
   tab.click("Pack for a friend")
   expect toasts_in(tab).starts_with("No link was copied.") and toasts_in(tab).contains(reason)
-  expect tab.copied() == "a shopping list" and tab.stored(:local, saves.progress_key) == saved
+  expect tab.copied() == "a shopping list" and save_in(tab) == saved
 }
 
 test "on every road and at any width, the bottles stand between the button and Lift the cloth" {
@@ -185,7 +185,7 @@ test "packing a guess doesn't tell whether it's my friend's crate" {
   guesses: List<List<Level>> = [[1, 2, 3], [2, 1, 3]]
   for guess in guesses {
     fill_in(tab, guess)
-    link = link_from(tab, "Pack for a friend")
+    link = link_from(tab, button: "Pack for a friend")
     expect toasts_in(tab).starts_with("Link copied. A friend who opens it gets the crate that you")
     expect not link.contains("19720") and asks_first(tab, link)
     expect tally(tab) == "1 crossing, par 3 · 2 arrangements fit"
@@ -201,8 +201,8 @@ test "a friend can't check a guess, though their link shows their game and can b
   drive(friend, 90, "Close")
   expect not asks_first(friend, sent) and rows(friend).size == 1
   fill_in(friend, [1, 2, 3])
-  expect asks_first(friend, link_from(friend, "Pack for a friend"))
-  passed_on = link_from(friend, "Copy a link to this crate")
+  expect asks_first(friend, link_from(friend, button: "Pack for a friend"))
+  passed_on = link_from(friend)
   expect passed_on == sent
   third = open_page(passed_on, browser: "third")
   lift_with(third, [1, 1, 1])

@@ -1,5 +1,7 @@
 import test_tabs
-import ./helpers { drive, fill_in, go_to, open_by_ear, open_with, set_off, write_row }
+import ./helpers {
+  drive, fill_in, go_to, lift_with, open_by_ear, open_with, save_in, set_off, set_save, write_row,
+}
 
 type FakeSpeaker {}
 
@@ -112,19 +114,18 @@ test "a muted page is silent, whatever was sounding and wherever it was muted"
 test "a bottle rings as it's filled, and the crate plays its tune as the cloth comes off"
     with test_tabs, Speaker = FakeSpeaker {} {
   tab = open_with(:dairy, [2, 1, 3])
-  fill_in(tab, [3, 1, 2])
-  tab.click("Lift the cloth")
+  lift_with(tab, [3, 1, 2])
   expect sounds() == ["3", "1", "2", "213"]
 }
 
 test "the crate's tune isn't played if its cloth stays on"
     with test_tabs, Speaker = FakeSpeaker {} {
   tab = open_with(:dairy, [2, 1, 3])
-  unfilled = tab.stored(:local, saves.progress_key)
+  unfilled = save_in(tab)
   fill_in(tab, [3, 3, 3])
 
   // Another tab starts this crate afresh, while this one is frozen.
-  tab.store(:local, saves.progress_key, unfilled, is_heard: false)
+  set_save(tab, unfilled, is_heard: false)
   tab.click("Lift the cloth")
   expect tab.is_disabled("Lift the cloth") and sounds() == ["3", "3", "3"]
 }
@@ -137,7 +138,7 @@ test "a road has a key for each of its levels and the clink, and they change not
   drive(tab, 90, "Close")
   if is_by_ear { write_row(tab, 1, "1 ? 0") }
   fill_in(tab, [3])
-  (saved, screen) = (tab.stored(:local, saves.progress_key), tab.screen())
+  (saved, screen) = (save_in(tab), tab.screen())
   expect tab.count(test_tabs.css(".keys button")) == levels + 1
   for level in 1..=levels {
     tab.click("Hear level {level}")
@@ -146,7 +147,7 @@ test "a road has a key for each of its levels and the clink, and they change not
 
   tab.click("Hear the clink")
   expect sounds().last() == "!" and sounds().size == levels + 3
-  expect tab.stored(:local, saves.progress_key) == saved and tab.screen() == screen
+  expect save_in(tab) == saved and tab.screen() == screen
 }
 
 test "a muted game by ear is silent, and says so" with test_tabs, Speaker = FakeSpeaker {} {

@@ -1,6 +1,8 @@
-import test_tabs { BrowserTab, css, open_tab }
-import ./helpers { fill_in, lanes, open_by_ear, open_with, rows, set_off }
-import ./saves
+import test_tabs { css, open_tab }
+import ./helpers {
+  fill_in, lanes, lift_with, link_from, open_by_ear, open_with, rows, save_in, set_off, set_save,
+  uncovered,
+}
 
 with test_tabs
 
@@ -19,28 +21,20 @@ test "a new crate asks before it throws work away" {
 
 test "a link gives a friend the same crate, and a reload doesn't bring it back" {
   tab = open_with(:orchard, [2, 4, 1, 3])
-  tab.click("Copy a link to this crate")
-  (_, query) = (tab.copied() else "").cut('?')
-  friend = open_tab("/?{query else ""}", browser: "friend")
-  fill_in(friend, [2, 4, 1, 3])
-  friend.click("Lift the cloth")
+  friend = open_tab(link_from(tab), browser: "friend")
+  lift_with(friend, [2, 4, 1, 3])
   expect friend.is_visible("That's the crate!")
   friend.click("Another crate")
-  saved = friend.stored(:local, saves.progress_key)
+  saved = save_in(friend)
   friend.reload()
-  expect friend.stored(:local, saves.progress_key) == saved
-}
-
-fn copy_link_in(tab: BrowserTab) -> Text {
-  tab.click("Copy a link to this crate")
-  tab.copied() else panic("the test browser lets a page copy")
+  expect save_in(friend) == saved
 }
 
 test "a first crate that's been shared is still there after a reload" {
   tab = open_tab("/")
-  shared = copy_link_in(tab)
+  shared = link_from(tab)
   tab.reload()
-  expect copy_link_in(tab) == shared
+  expect link_from(tab) == shared
 }
 
 test "whatever was saved before, the crate in a copied link stays the player's own" {
@@ -50,23 +44,23 @@ test "whatever was saved before, the crate in a copied link stays the player's o
     "nothing" => {}
     "a game" => fill_in(tab, [1])
     "something damaged" => {
-      tab.store(:local, saves.progress_key, "damaged")
+      set_save(tab, "damaged")
       other.reload()
     }
     else => {
       fill_in(tab, [1])
-      tab.store(:local, saves.progress_key, none)
+      set_save(tab, none)
       other.reload()
     }
   }
 
-  shared = copy_link_in(tab)
+  shared = link_from(tab)
   match each("a reload", "a move in another tab") {
     "a reload" => tab.reload()
     else => other.click("Bottle 2, level 2")
   }
 
-  expect copy_link_in(tab) == shared and copy_link_in(other) == shared
+  expect link_from(tab) == shared and link_from(other) == shared
 }
 
 test "a link that's already been shared still leads to its crate" {
@@ -90,9 +84,8 @@ test "a link that's already been shared still leads to its crate" {
     ("night-packed-kgjpkcpqpr", "2 5 1 4 4 3"),
   )
   tab = open_tab("/?crate={code}")
-  fill_in(tab, List.filled(tab.count(css(".picker")), 1))
-  tab.click("Lift the cloth")
-  expect tab.texts(css(".slot text")).join(" ") == crate
+  lift_with(tab, List.filled(tab.count(css(".picker")), 1))
+  expect uncovered(tab) == crate
 }
 
 test "a link asks before it replaces a crate that's under way" {
@@ -121,8 +114,7 @@ test "a link to the player's own crate keeps their game, even once its cloth is 
   set_off(tab, 90, "Close")
   tab.visit("/?crate=dairy-6")
   expect tab.count(css("dialog")) == 0 and rows(tab).size == 1
-  fill_in(tab, [1, 3, 3])
-  tab.click("Lift the cloth")
+  lift_with(tab, [1, 3, 3])
   tab.visit("/?crate=dairy-6")
   expect tab.is_visible("That's the crate!")
 }
@@ -138,24 +130,24 @@ test "a crate that's packed by hand isn't taken for the page's, with the same se
   set_off(tab, 90, "Close")
   other = open_tab("/?crate={linked}")
   other.click("Swap crates")
-  expect tab.count(css(".run")) == 0 and copy_link_in(tab).ends_with("/?crate={linked}")
+  expect tab.count(css(".run")) == 0 and link_from(tab) == "/?crate={linked}"
 }
 
 test "a link keeps the setting that it was copied with, and an old link opens an ordinary game" {
   tab = open_by_ear("night-3")
   set_off(tab, 240, "Wide")
   shared = "/?crate=night-3&by=ear"
-  expect copy_link_in(tab).ends_with(shared)
+  expect link_from(tab) == shared
   friend = open_tab(shared, browser: "friend")
   expect friend.is_checked("By ear") and rows(friend).is_empty()
-  expect copy_link_in(friend).ends_with(shared)
+  expect link_from(friend) == shared
   friend.click("New crate")
-  expect friend.is_checked("By ear") and not copy_link_in(friend).ends_with(shared)
+  expect friend.is_checked("By ear") and link_from(friend) != shared
 
   // Dairy Lane has a game already, and Moor Road has none.
   code = each("dairy-0", "moor-0")
   friend.visit("/?crate={code}")
-  expect not friend.is_checked("By ear") and copy_link_in(friend).ends_with("/?crate={code}")
+  expect not friend.is_checked("By ear") and link_from(friend) == "/?crate={code}"
   friend.visit("/?crate=dairy-1&by=ear")
   expect friend.is_checked("By ear")
 }

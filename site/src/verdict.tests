@@ -1,9 +1,10 @@
 import test_tabs { BrowserTab, css, open_tab, wait }
-import ./helpers { drive, fill_in, go_to, lanes, open_by_ear, open_with, set_off, tally, write_row }
+import ./helpers {
+  drive, every_star, fill_in, go_to, lanes, lift_with, open_by_ear, open_with, set_off, stars_won,
+  tally, uncovered, write_row,
+}
 
 with test_tabs
-
-fn stars_won(tab: BrowserTab) -> List<Text> { tab.texts(css("#verdict .won b")) }
 
 fn best_stars(tab: BrowserTab) -> Int { tab.count(css(".best .won")) }
 
@@ -18,14 +19,13 @@ fn open_settled() -> BrowserTab {
 test "a mirror image wins every star, and the next road is offered" {
   tab = open_settled()
   expect tab.is_disabled("Lift the cloth")
-  fill_in(tab, [3, 1, 2])
-  tab.click("Lift the cloth")
+  lift_with(tab, [3, 1, 2])
   expect tab.is_focused(css("#verdict"))
   expect tab.texts(css("#verdict header"))
     == ["That's the crate! You had it from the other side of the truck."]
   expect tab.texts(css("figure")) == ["Under the cloth 2 1 3", "Your guess 3 1 2"]
-  expect tab.texts(css(".slot text")) == ["2", "1", "3"]
-  expect stars_won(tab) == ["Right", "Certain", "Thrifty"]
+  expect uncovered(tab) == "2 1 3"
+  expect stars_won(tab) == every_star
   tab.reload()
   tab.click("On to Orchard Track")
   expect tally(tab) == "0 crossings, par 4 · 136 arrangements fit"
@@ -34,20 +34,17 @@ test "a mirror image wins every star, and the next road is offered" {
 
 test "a lucky guess wins one star, which a later miss doesn't take away" {
   tab = open_with(:dairy, [2, 1, 3])
-  fill_in(tab, [2, 1, 3])
-  tab.click("Lift the cloth")
+  lift_with(tab, [2, 1, 3])
   expect tab.texts(css("#verdict header")) == ["That's the crate!"]
   expect stars_won(tab) == ["Right"]
   tab.click("Another crate")
-  fill_in(tab, [1, 1, 1])
-  tab.click("Lift the cloth")
+  lift_with(tab, [1, 1, 1])
   expect tab.is_visible("Not this time") and best_stars(tab) == 1
 }
 
 test "a guess that the traces rule out gets a warning, and then an explanation" {
   tab = open_settled()
-  fill_in(tab, [1, 2, 3])
-  tab.click("Lift the cloth")
+  lift_with(tab, [1, 2, 3])
   expect tab.is_visible("You get one guess. It doesn't fit crossing 2.")
   tab.click("Keep thinking")
   expect tab.count(css(".slot")) == 0
@@ -96,8 +93,7 @@ test "whenever the cloth is lifted, there's a warning exactly if a crossing rule
 
 test "a yes to the warning doesn't open a crate that another tab has swapped in" {
   first = open_settled()
-  fill_in(first, [1, 2, 3])
-  first.click("Lift the cloth")
+  lift_with(first, [1, 2, 3])
   second = open_tab("/")
   go_to(second, "Orchard Track")
   fill_in(second, [1, 2, 3, 4])
@@ -121,8 +117,7 @@ test "going on to a road keeps a game that's under way there" {
   go_to(tab, "Orchard Track")
   fill_in(tab, [4])
   go_to(tab, "Dairy Lane")
-  fill_in(tab, [2, 1, 3])
-  tab.click("Lift the cloth")
+  lift_with(tab, [2, 1, 3])
   tab.click("On to Orchard Track")
   expect tab.is_checked("Bottle 1, level 4")
 }
@@ -130,11 +125,9 @@ test "going on to a road keeps a game that's under way there" {
 test "going on to a road whose crate is already open brings a new one" {
   tab = open_with(:dairy, [2, 1, 3])
   go_to(tab, "Orchard Track")
-  fill_in(tab, [1, 1, 1, 1])
-  tab.click("Lift the cloth")
+  lift_with(tab, [1, 1, 1, 1])
   go_to(tab, "Dairy Lane")
-  fill_in(tab, [2, 1, 3])
-  tab.click("Lift the cloth")
+  lift_with(tab, [2, 1, 3])
   tab.click("On to Orchard Track")
   expect tab.is_disabled("Lift the cloth") and tab.count(css(".picker")) == 4
 }
@@ -150,22 +143,20 @@ test "by ear, lifting the cloth shows the true counts, and marks the player's" {
   tab = open_by_ear("dairy-0")
   drive(tab, 90, "Close")
   write_row(tab, 1, "1 ? 1")
-  fill_in(tab, [2, 3, 1])
-  tab.click("Lift the cloth")
+  lift_with(tab, [2, 3, 1])
   tab.click("Lift it")
   expect tab.texts(css(".ledger .count, .ledger b, .fit")) == ["×1", "×1", "0", "fits"]
   expect marked(tab) == ["You wrote 1: right", "You wrote nothing: wrong", "You wrote 1: wrong"]
   expect tab.texts(css(".marked.wrong")) == ["?", "1"]
   expect tally(tab) == "1 crossing, par 3 · only one arrangement fits"
-  expect tab.is_visible("1 of 3 counts right") and stars_won(tab).size == 3
+  expect tab.is_visible("1 of 3 counts right") and stars_won(tab) == every_star
 }
 
 fn ear_report(tab: BrowserTab) -> List<Text> { tab.texts(css(".ear-report p")) }
 
 test "by ear, a result with no crossings says nothing about counts" {
   tab = open_by_ear("dairy-0")
-  fill_in(tab, [1, 2, 3])
-  tab.click("Lift the cloth")
+  lift_with(tab, [1, 2, 3])
   expect tab.is_visible("Not this time") and not tab.has_text(css("#verdict"), "count")
   expect tab.count(css(".ear-report")) == 0
 }
@@ -178,12 +169,10 @@ test "every count right wins Good Ear, which a later miss and a reload don't tak
   write_row(tab, 1, "2 2 0")
   tab.click("Hint")
   write_row(tab, 1, "1 1 0")
-  fill_in(tab, [1, 3, 2])
-  tab.click("Lift the cloth")
-  expect stars_won(tab).size == 3 and ear_report(tab) == ["3 of 3 counts right", "Good Ear"]
+  lift_with(tab, [1, 3, 2])
+  expect stars_won(tab) == every_star and ear_report(tab) == ["3 of 3 counts right", "Good Ear"]
   tab.click("Another crate")
-  fill_in(tab, [1, 1, 1])
-  tab.click("Lift the cloth")
+  lift_with(tab, [1, 1, 1])
   tab.reload()
   expect tab.is_visible("Not this time") and ear_report(tab).is_empty()
   expect tab.is_visible("Dairy Lane 3 of 3 stars Good Ear") and tab.count(css(".good-ear")) == 1
@@ -200,10 +189,9 @@ test "there's no Good Ear with a wrong or blank count, or if By ear went off" {
     tab.click("Turn it off")
   }
 
-  fill_in(tab, [2, 3, 1])
-  tab.click("Lift the cloth")
+  lift_with(tab, [2, 3, 1])
   if numbers == "1 1 1" { tab.click("Lift it") }
-  expect stars_won(tab).size == 3 and ear_report(tab).join("") == report
+  expect stars_won(tab) == every_star and ear_report(tab).join("") == report
   expect tab.count(css(".good-ear")) == 0
 }
 
@@ -214,8 +202,7 @@ test "a lucky guess wins no Good Ear, even with every count right" {
   write_row(tab, 1, "0 1 2 2")
   set_off(tab, 420, "Wide")
   write_row(tab, 2, "1 2 1 2 5")
-  fill_in(tab, [5, 4, 3, 2, 3, 5])
-  tab.click("Lift the cloth")
+  lift_with(tab, [5, 4, 3, 2, 3, 5])
   expect stars_won(tab) == ["Right"] and ear_report(tab) == ["7 of 7 counts right"]
   expect tab.count(css(".good-ear")) == 0
 }

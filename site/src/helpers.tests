@@ -79,6 +79,10 @@ pub fn tally(tab: BrowserTab) -> Text { tab.texts(css("#tally")).join("") }
 
 pub fn go_to(tab: BrowserTab, road: Str) { tab.click(css("[role=tab]", showing: road)) }
 
+pub fn selected_road(tab: BrowserTab) -> Text {
+  tab.texts(css("[role=tab][aria-selected=true] .road-name")).join(", ")
+}
+
 pub fn fill_in(tab: BrowserTab, guess: [Level]) {
   for slot, level in guess { tab.click("Bottle {slot + 1}, level {level}") }
 }

@@ -1,25 +1,62 @@
+// What earlier versions saved, sharing a site with other pages, and saves that go wrong. Each
+// pinned save is written out, so that no change to the code can change it.
 import random
 import test_tabs { BrowserTab, css, open_blank_tab, open_tab }
-import ./helpers { every_star, go_to, lift_with, link_from, open_page, stars_won, tally, uncovered }
+import ./helpers {
+  every_star, go_to, lift_with, link_from, open_page, open_with, rows, save_in, selected_road,
+  set_off, set_save, stars_won, tally, uncovered,
+}
 
 with test_tabs
 
 fn is_muted(tab: BrowserTab) -> Bool { tab.attribute("Mute", "aria-pressed") == "true" }
 
-test "another page's progress and mine are both kept" {
-  tab = open_page("/?crate=dairy-0", stored: [("progress", `{"lesson":12}`)])
-  lift_with(tab, [2, 3, 1])
-  expect stars_won(tab) == ["Right"] and tab.stored(:local, "progress") == `{"lesson":12}`
-  tab.store(:local, "progress", `{"lesson":13}`)
-  tab.store(:local, "muted", "true")
+// This is as the first version of the page saved it.
+const first_version_save = [
+  `{"game":{"road":"night","seed":3,"bottles":[{"id":1,"level":5},{"id":0,"level":3},`,
+  `{"id":2,"level":2},{"id":3,"level":3},{"id":4,"level":4},{"id":5,"level":5}],`,
+  `"heard":[{"speed":420,"spacing":"wide"}],"was_helped":false,"is_lifted":false},`,
+  `"waiting":[{"road":"dairy","seed":0,"bottles":[{"id":0},{"id":1},{"id":2}],`,
+  `"heard":[{"speed":150,"spacing":"close"}],"was_helped":true,"is_lifted":false}],`,
+  `"best":{"moor":2}}`,
+].join("")
+
+test "what the first version saved still means the same crates, traces and stars" {
+  tab = open_tab("/")
+  tab.store(:local, "progress", first_version_save)
   tab.reload()
-  expect stars_won(tab) == ["Right"]
-    and tab.is_visible("Dairy Lane 1 of 3 stars")
-    and not is_muted(tab)
-  expect tab.stored(:local, "progress") == `{"lesson":13}` and tab.stored(:local, "muted") == "true"
+  expect rows(tab) == ["1 4.2 m/s, 20 cm · ×1 ×2 ×1 ×2 5 fits"]
+  expect tab.is_visible("Moor Road 2 of 3 stars") and not tab.is_checked("By ear")
+  tab.click("Lift the cloth")
+  expect tab.texts(css("figure")) == ["Under the cloth 5 4 3 2 3 5", "Your guess 5 3 2 3 4 5"]
+  go_to(tab, "Dairy Lane")
+  expect rows(tab) == ["1 1.5 m/s, 10 cm · ×1 ×1 1"]
 }
 
-// This is written out, as the last version that saved under "progress" left it.
+// This is as it was saved when crates were first packed by hand.
+const save_of_a_packed_crate = [
+  `{"game":{"road":"dairy","seed":19720,"is_packed_by_hand":true,`,
+  `"bottles":[{"id":0,"level":3},{"id":1,"level":2},{"id":2,"level":1}]}}`,
+].join("")
+
+test "a saved crate that was packed by hand still has its bottles, and wins its own stars" {
+  tab = open_tab("/")
+  tab.store(:local, "progress", save_of_a_packed_crate)
+  tab.reload()
+  tab.click("Lift the cloth")
+  expect tab.texts(css("figure")) == ["Under the cloth 1 2 3", "Your guess 3 2 1"]
+  expect tab.is_visible("Dairy Lane 1 of 3 stars")
+}
+
+test "a saved crate keeps its stamp, so the link that it came by is still its own" {
+  tab = open_tab("/")
+  stamped = save_of_a_packed_crate.replace(`"seed":19720`, `"seed":19720,"stamp":0`)
+  set_save(tab, stamped)
+  tab.visit("/?crate=dairy-packed-bbbbbbgsbm")
+  expect tab.count(css("dialog")) == 0 and tab.is_checked("Bottle 1, level 3")
+}
+
+// This is as the last version that saved under "progress" left it.
 const old_save = [
   `{"game":{"road":"orchard","seed":25282,"is_packed_by_hand":true,`,
   `"bottles":[{"id":0},{"id":1},{"id":2},{"id":3}],"heard":[{"speed":90,"spacing":"close"}],`,
@@ -75,6 +112,19 @@ test "an earlier version's first crate and Mute are kept, though no move was sav
   }
 }
 
+test "another page's progress and mine are both kept" {
+  tab = open_page("/?crate=dairy-0", stored: [("progress", `{"lesson":12}`)])
+  lift_with(tab, [2, 3, 1])
+  expect stars_won(tab) == ["Right"] and tab.stored(:local, "progress") == `{"lesson":12}`
+  tab.store(:local, "progress", `{"lesson":13}`)
+  tab.store(:local, "muted", "true")
+  tab.reload()
+  expect stars_won(tab) == ["Right"]
+    and tab.is_visible("Dairy Lane 1 of 3 stars")
+    and not is_muted(tab)
+  expect tab.stored(:local, "progress") == `{"lesson":13}` and tab.stored(:local, "muted") == "true"
+}
+
 test "a new player isn't muted by another page's setting" {
   tab = open_page("/", stored: [("muted", "true"), ("progress", `{"lesson":12}`)])
   expect not is_muted(tab)
@@ -114,4 +164,33 @@ test "whatever other pages save, and whenever, neither they nor the game lose an
   for key in tab.stored_keys(:local) {
     expect theirs.has(key) or key.starts_with("bottles-over-the-cattle-grid/")
   }
+}
+
+test "the page starts afresh if what's saved is damaged" {
+  tab = open_tab("/")
+  set_save(tab, `{"game": {"road": "night", "seed": 1, "bottles": []}}`)
+  tab.reload()
+  expect selected_road(tab) == "Dairy Lane"
+}
+
+test "opening the page leaves alone a save that it can't read" {
+  tab = open_page("/", stored: [(progress_key, "from a later version")])
+  expect selected_road(tab) == "Dairy Lane"
+  expect save_in(tab) == "from a later version"
+}
+
+test "the page can be played when nothing can be saved" {
+  tab = open_tab("/")
+  tab.set_storage_full(true)
+  go_to(tab, "Night Run")
+  expect selected_road(tab) == "Night Run"
+}
+
+test "a whole game can be played when nothing can be saved" {
+  tab = open_with(:dairy, [2, 1, 3])
+  tab.set_storage_full(true)
+  set_off(tab, 90, "Close")
+  set_off(tab, 150, "Close")
+  lift_with(tab, [2, 1, 3])
+  expect stars_won(tab) == every_star
 }

@@ -1,7 +1,6 @@
 import test_tabs { css, wait }
 import ./helpers {
-  every_star, fill_in, lift_with, open_with, rows, save_of, saved_game, set_off, set_save,
-  stars_won, tally, uncovered,
+  fill_in, lift_with, open_with, rows, save_of, saved_game, set_off, set_save, tally, uncovered,
 }
 
 with test_tabs
@@ -67,15 +66,6 @@ test "a yes to a question doesn't touch a game that another tab has swapped in" 
   set_save(tab, save_of(newer))
   tab.click(yes)
   expect saved_game(tab) == newer
-}
-
-test "a whole game can be played when nothing can be saved" {
-  tab = open_with(:dairy, [2, 1, 3])
-  tab.set_storage_full(true)
-  set_off(tab, 90, "Close")
-  set_off(tab, 150, "Close")
-  lift_with(tab, [2, 1, 3])
-  expect stars_won(tab) == every_star
 }
 
 test "a covered crate isn't shown as its run is cut short by a road whose cloth is off" {

@@ -1,12 +1,56 @@
-import test_tabs { BrowserTab, css, wait }
+import test_tabs { BrowserTab, css, open_tab, wait }
 import ./helpers {
-  drive, every_star, fill_in, go_to, lanes, lift_with, link_from, open_by_ear, open_page, rows,
-  save_in, set_off, stars_won, tally, uncovered, write_row, written_row,
+  drive, every_star, fill_in, go_to, lanes, lift_with, link_from, open_by_ear, open_page, open_with,
+  rows, save_in, set_off, set_save, stars_won, tally, uncovered, write_row, written_row,
 }
 import ./road { Road }
 import ./shaking { Level }
 
 with test_tabs
+
+test "a link gives a friend the same crate, and a reload doesn't bring it back" {
+  tab = open_with(:orchard, [2, 4, 1, 3])
+  friend = open_tab(link_from(tab), browser: "friend")
+  lift_with(friend, [2, 4, 1, 3])
+  expect friend.is_visible("That's the crate!")
+  friend.click("Another crate")
+  saved = save_in(friend)
+  friend.reload()
+  expect save_in(friend) == saved
+}
+
+test "a first crate that's been shared is still there after a reload" {
+  tab = open_tab("/")
+  shared = link_from(tab)
+  tab.reload()
+  expect link_from(tab) == shared
+}
+
+test "whatever was saved before, the crate in a copied link stays the player's own" {
+  set_time_limit(120s)
+  (tab, other) = (open_tab("/"), open_tab("/"))
+  match each("nothing", "a game", "something damaged", "a game that's since been erased") {
+    "nothing" => {}
+    "a game" => fill_in(tab, [1])
+    "something damaged" => {
+      set_save(tab, "damaged")
+      other.reload()
+    }
+    else => {
+      fill_in(tab, [1])
+      set_save(tab, none)
+      other.reload()
+    }
+  }
+
+  shared = link_from(tab)
+  match each("a reload", "a move in another tab") {
+    "a reload" => tab.reload()
+    else => other.click("Bottle 2, level 2")
+  }
+
+  expect link_from(tab) == shared and link_from(other) == shared
+}
 
 fn packed_link(code: Str, guess: [Level]) -> Text {
   tab = open_page("/?crate={code}")

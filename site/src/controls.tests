@@ -109,6 +109,22 @@ test "by ear, a hint that only asks for blanks or says that nothing can help is 
   expect stars_won(tab) == every_star
 }
 
+test "by ear, a hint names every blank count of several crossings" {
+  tab = open_by_ear("dairy-0")
+  drive(tab, 90, "Close")
+  drive(tab, 150, "Close")
+  tab.click("Hint")
+  expect tab.is_visible(
+    "Fill in the blank counts first: levels 1, 2 and 3, and the clinks of crossings 1 and 2."
+  )
+  write_row(tab, 1, "? 1 0")
+  expect tally(tab) == "2 crossings, par 3 · 3 arrangements fit"
+  tab.click("Hint")
+  expect tab.is_visible(
+    "Fill in the blank counts first: levels 1 and 3, and the clinks of crossing 2."
+  )
+}
+
 // They're 1 1 1 4 1 and 1 1 4 1 1.
 test "by ear, no crossing can help if the counts leave two arrangements that sound alike" {
   tab = open_by_ear("moor-0")

@@ -188,6 +188,19 @@ test "a count that's clicked takes numbers as they're typed, and Delete" {
   expect tally(tab) == "1 crossing, par 7 · 1,944 arrangements fit"
 }
 
+test "the right and left arrows step through a count and stop at its ends, open or closed" {
+  tab = open_crossed()
+  (clinks, is_open) = ("Clinks, crossing 1", each(false, true))
+  if is_open { tab.click(clinks) } else { tab.focus(clinks) }
+  for (key, numbers) in [("right", "0 1 2 2"), ("left", "1 0 ? ?")] {
+    for number in numbers.split(' ') {
+      tab.press(key)
+      expect written_row(tab, 1) == "? ? {number}"
+      expect (tab.count(css("select:open")) == 1) == is_open
+    }
+  }
+}
+
 // What a count that goes up to `most` is after this key, where -1 is a blank.
 fn after_key(number: Int, key: Str, most: Int) -> Int {
   match key {

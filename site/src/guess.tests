@@ -46,6 +46,13 @@ test "a bottle can be moved by its handle, and is then named by its new slot" {
 
 fn advice_in(tab: BrowserTab) -> Text { tab.texts(css("#advice")).join("") }
 
+test "the advice says how to begin, and then how many bottles are empty" {
+  tab = open_page("/?crate=dairy-0")
+  expect advice_in(tab) == "Pick a level on each bottle. Either way around will do."
+  fill_in(tab, [1])
+  expect advice_in(tab) == "2 bottles are still empty."
+}
+
 test "a whole guess is checked against each trace" {
   tab = open_with(:dairy, [2, 1, 3])
   drive(tab, 90, "Close")
@@ -162,6 +169,15 @@ test "a held bottle that's used is said to be dropped, and any other click still
     each(("Test-drive my guess", "2 3 1", "Dropped"), ("Drive over the grid", "1 2 3", "Canceled"))
   tab.click(button)
   expect shown_guess(tab) == guess and tab.has_text(css(".guess"), news)
+}
+
+test "Tab sends a held bottle back, and the guess is saved as it was" {
+  tab = open_page("/?crate=dairy-0")
+  hold_last(tab)
+  tab.press("tab")
+  expect shown_guess(tab) == "1 2 3"
+  tab.reload()
+  expect shown_guess(tab) == "1 2 3"
 }
 
 // Picks up, moves, drops and puts back bottles at random, and ends with one still held.

@@ -3,8 +3,8 @@
 import random
 import test_tabs { BrowserTab, css, open_blank_tab, open_tab }
 import ./helpers {
-  every_star, go_to, lift_with, link_from, open_page, open_with, rows, save_in, selected_road,
-  set_off, set_save, stars_won, tally, uncovered,
+  drive, every_star, go_to, lift_with, link_from, open_page, open_with, rows, save_in,
+  selected_road, set_off, set_save, stars_won, tally, uncovered, write_row, written_row,
 }
 
 with test_tabs
@@ -54,6 +54,35 @@ test "a saved crate keeps its stamp, so the link that it came by is still its ow
   set_save(tab, stamped)
   tab.visit("/?crate=dairy-packed-bbbbbbgsbm")
   expect tab.count(css("dialog")) == 0 and tab.is_checked("Bottle 1, level 3")
+}
+
+// This is as the first version with stamps saved it, on moor-packed-jddvhvkktb by ear.
+const save_with_a_stamp = [
+  `{"game":{"road":"moor","seed":316343,"is_packed_by_hand":true,"stamp":421700,`,
+  `"bottles":[{"id":0},{"id":1},{"id":2},{"id":3},{"id":4}],`,
+  `"heard":[{"speed":150,"spacing":"close"}],"was_helped":false,"is_lifted":false,`,
+  `"is_by_ear":true,`,
+  `"written":[[{"bottles":2},1],[{"bottles":3},2],[{"clinks":{"speed":150,"spacing":"close"}},1]]},`,
+  `"waiting":[{"road":"dairy","seed":359800,"is_packed_by_hand":false,`,
+  `"bottles":[{"id":0},{"id":1},{"id":2}],"heard":[],"was_helped":false,"is_lifted":false,`,
+  `"is_by_ear":false,"written":[]}],"best":{},"good_ears":[]}`,
+].join("")
+
+test "a saved game by ear on a friend's crate opens with its counts, its link and its bottles" {
+  tab = open_page("/", stored: [("bottles-over-the-cattle-grid/progress", save_with_a_stamp)])
+  expect tab.is_checked("By ear") and written_row(tab, 1) == "1 2 1"
+  expect tally(tab) == "1 crossing, par 5 · 36 arrangements fit"
+  expect link_from(tab) == "/?crate=moor-packed-jddvhvkktb&by=ear"
+  lift_with(tab, [2, 4, 1, 3, 3])
+  expect uncovered(tab) == "2 4 1 3 3" and tab.is_visible("3 of 3 counts right")
+}
+
+test "the same moves still write that save, letter for letter" {
+  first_seed = ("bottles-over-the-cattle-grid/first_seed", "359800")
+  tab = open_page("/?crate=moor-packed-jddvhvkktb&by=ear", stored: [first_seed])
+  drive(tab, 150, "Close")
+  write_row(tab, 1, "1 2 1")
+  expect save_in(tab) == save_with_a_stamp
 }
 
 // This is as the last version that saved under "progress" left it.

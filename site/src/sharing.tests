@@ -58,7 +58,11 @@ fn packed_link(code: Str, guess: [Level]) -> Text {
   link_from(tab, button: "Pack for a friend")
 }
 
-fn toasts_in(tab: BrowserTab) -> Text { tab.texts(css(".toast")).join(" ") }
+const packed_notice =
+  "Link copied. A friend who opens it gets the crate that you packed, with the cloth on."
+
+// The notices that are showing, without their close buttons.
+fn toasts_in(tab: BrowserTab) -> Text { tab.texts(css(".toast")).join(" ").replace(" ×", "") }
 
 test "a friend finds my guess under their cloth, and can win every star" {
   link = packed_link("dairy-0", [1, 2, 3])
@@ -84,7 +88,7 @@ test "packing for a friend leaves my own game as it was" {
   fill_in(tab, [1, 2, 3])
   saved = save_in(tab)
   link = link_from(tab, button: "Pack for a friend")
-  expect toasts_in(tab).starts_with("Link copied. A friend who opens it gets the crate that you")
+  expect toasts_in(tab) == packed_notice
   expect tally(open_page(link, browser: "friend")) == "0 crossings, par 3 · 18 arrangements fit"
   for _ in 0..2 {
     expect save_in(tab) == saved
@@ -230,12 +234,23 @@ test "packing a guess doesn't tell whether it's my friend's crate" {
   for guess in guesses {
     fill_in(tab, guess)
     link = link_from(tab, button: "Pack for a friend")
-    expect toasts_in(tab).starts_with("Link copied. A friend who opens it gets the crate that you")
+    expect toasts_in(tab) == packed_notice
     expect not link.contains("19720") and asks_first(tab, link)
     expect tally(tab) == "1 crossing, par 3 · 2 arrangements fit"
   }
 
   expect not asks_first(tab, sent) and rows(tab).size == 1
+}
+
+test "the notice is the same for a right guess and a wrong one, and Copy a link has its own" {
+  sent = "/?crate=dairy-packed-19720"
+  tab = open_page(sent)
+  fill_in(tab, each([1, 2, 3], [2, 1, 3]))
+  tab.click("Pack for a friend")
+  expect toasts_in(tab) == packed_notice
+  tab.reload()
+  expect link_from(tab) == sent
+  expect toasts_in(tab) == "Link copied. A friend who opens it gets this crate, with the cloth on."
 }
 
 test "a friend can't check a guess, though their link shows their game and can be passed on" {

@@ -1,7 +1,7 @@
 import test_tabs { BrowserTab, css, open_tab, wait }
 import ./helpers {
-  drive, every_star, fill_in, go_to, lanes, lift_with, open_by_ear, open_with, set_off, stars_won,
-  tally, uncovered, write_row,
+  drive, every_star, fill_in, go_to, lanes, lift_with, open_by_ear, open_page, open_with, set_off,
+  stars_won, tally, uncovered, write_row,
 }
 
 with test_tabs
@@ -110,6 +110,16 @@ test "driving with the cloth off changes neither the tally nor the stars" {
   expect lanes(tab, "With the cloth off") == ["Level 2 1 bottle", "Level 3 1 bottle", "Clinks none"]
   expect tally(tab) == "1 crossing, par 3 · 2 arrangements fit"
   expect stars_won(tab) == ["Right"]
+}
+
+test "a lucky guess on the last road uncovers the picture, and no next road is offered" {
+  tab = open_page("/?crate=night-3")
+  picture = css(".scene > svg")
+  expect tab.name_of(picture) == "A truck with a covered crate"
+  lift_with(tab, [5, 3, 2, 3, 4, 5])
+  expect stars_won(tab) == ["Right"]
+  expect tab.name_of(picture) == "A truck with bottles at levels 5, 4, 3, 2, 3 and 5"
+  expect tab.texts(css("#verdict button")) == ["Another crate"]
 }
 
 test "going on to a road keeps a game that's under way there" {

@@ -54,32 +54,41 @@ class Browser:
 
     @contextlib.contextmanager
     def tab(self, address, helper):
-        """Opens a page with empty storage, and yields a function that runs JavaScript in it.
+        """Opens a page with empty storage, and yields its Tab once the linked crate is showing.
 
-        in_page/player.js and `helper` run before the page's own code does. The function's `call`
-        sends this tab any other command.
+        in_page/player.js and `helper` run before the page's own code does.
         """
         context = self.call("Target.createBrowserContext")
         target = self.call("Target.createTarget", url="about:blank", **context)
-        session = self.call("Target.attachToTarget", flatten=True, **target)["sessionId"]
-        self.call("Page.enable", session)
+        tab = Tab(self, self.call("Target.attachToTarget", flatten=True, **target)["sessionId"])
+        tab.call("Page.enable")
         for name in ["player.js", helper]:
-            source = (HELPERS / name).read_text()
-            self.call("Page.addScriptToEvaluateOnNewDocument", session, source=source)
-        self.call("Page.navigate", session, url=self.origin + address)
-
-        def run(code):
-            # userGesture lets the page make sound, as a person's click would.
-            reply = self.call(
-                "Runtime.evaluate", session,
-                expression=code, awaitPromise=True, returnByValue=True, userGesture=True,
-            )
-            assert "exceptionDetails" not in reply, (code, reply["exceptionDetails"])
-            return reply["result"].get("value")
-
-        run.call = functools.partial(self.call, session=session)
-        yield run
+            tab.call("Page.addScriptToEvaluateOnNewDocument", source=(HELPERS / name).read_text())
+        tab.call("Page.navigate", url=self.origin + address)
+        tab.run("player.arrive()")
+        yield tab
         self.call("Target.disposeBrowserContext", **context)
+
+
+class Tab:
+    """One page in a Browser."""
+
+    def __init__(self, browser, session):
+        self.browser, self.session = browser, session
+
+    def call(self, method, **params):
+        """Sends this tab a DevTools command."""
+        return self.browser.call(method, self.session, **params)
+
+    def run(self, code):
+        """Runs JavaScript in the page, and returns its value once any promise has settled."""
+        # userGesture lets the page make sound, as a person's click would.
+        reply = self.call(
+            "Runtime.evaluate",
+            expression=code, awaitPromise=True, returnByValue=True, userGesture=True,
+        )
+        assert "exceptionDetails" not in reply, (code, reply["exceptionDetails"])
+        return reply["result"].get("value")
 
 
 def start_chromium(profile):

@@ -11,12 +11,10 @@ TOAST = "document.querySelector('.toast')"
 
 with open_browser() as browser:
     for button, code in BUTTONS:
-        with browser.tab("/?crate=night-3", "locked_clipboard.js") as run:
-            run("player.arrive()")
-            for slot, level in enumerate("251443", 1):
-                run(f"player.click('Bottle {slot}, level {level}')")
-            run(f"player.click('{button}').then(() => player.until(() => {TOAST}))")
-            shown = run(f"{TOAST}.textContent")
+        with browser.tab("/?crate=night-3", "locked_clipboard.js") as tab:
+            tab.run("player.fillIn('251443')")
+            tab.run(f"player.click('{button}').then(() => player.until(() => {TOAST}))")
+            shown = tab.run(f"{TOAST}.textContent")
             start = re.escape(f"This crate is at {browser.origin}/?crate=")
             assert re.search(start + code, shown), shown
             print(f"{button} shows its address.")

@@ -4,6 +4,7 @@ import cmath
 import sys
 
 sys.dont_write_bytecode = True
+from checks import expect_equal
 from chromium import open_browser
 
 PITCHES = {"1": 329.6, "2": 392.0, "3": 493.9, "4": 587.3, "5": 740.0, "!": 2637.0}
@@ -26,14 +27,14 @@ def transcribe(sound, rate):
     return " ".join(beats)
 
 
-def drive(run, speed, spacing):
+def drive(tab, speed, spacing):
     """Makes a crossing, and returns what's heard from the first bar on."""
-    rate = run("microphone.rate")
-    run(f"player.choose({speed}, '{spacing}')")
-    before = run("microphone.now()")
-    after = run("player.click('Drive over the grid').then(microphone.now)")
+    rate = tab.run("microphone.rate")
+    tab.run(f"player.choose({speed}, '{spacing}')")
+    before = tab.run("microphone.now()")
+    after = tab.run("player.click('Drive over the grid').then(microphone.now)")
     click = (after - before) / rate
-    sound = run(f"microphone.record({before}, {click + 4.8})")
+    sound = tab.run(f"microphone.record({before}, {click + 4.8})")
     assert any(sound), "The page is silent"
 
     # The first bar is struck within 4 ms of the run-up's end, and the clock moves in blocks.
@@ -43,26 +44,22 @@ def drive(run, speed, spacing):
     return transcribe(sound[first_bar:], rate)
 
 
-def expect_equal(actual, expected):
-    assert actual == expected, f"Expected {expected}, and got {actual}"
-
-
 # This crate is 5 4 3 2 3 5.
-with open_browser() as browser, browser.tab("/?crate=night-3", "microphone.js") as run:
-    run("player.arrive().then(microphone.start)")
-    expect_equal(drive(run, 420, "Wide"), "2 3 3 4 5 5 ! ! ! ! !")
+with open_browser() as browser, browser.tab("/?crate=night-3", "microphone.js") as tab:
+    tab.run("microphone.start()")
+    expect_equal(drive(tab, 420, "Wide"), "2 3 3 4 5 5 ! ! ! ! !", "The first crossing")
     print("A crossing can be counted from the speakers.")
 
-    run("player.click('Drive over the grid')")
-    assert any(run("microphone.record(microphone.now(), 1)")), "The replay is silent"
-    run("player.click('Mute')")
-    after_mute = run("microphone.record(microphone.now() + microphone.rate / 10, 1)")
+    tab.run("player.click('Drive over the grid')")
+    assert any(tab.run("microphone.record(microphone.now(), 1)")), "The replay is silent"
+    tab.run("player.click('Mute')")
+    after_mute = tab.run("microphone.record(microphone.now() + microphone.rate / 10, 1)")
     assert not any(after_mute), "The crossing goes on after Mute"
-    run("player.click('Drive over the grid')")
-    assert not any(run("microphone.record(microphone.now(), 1.5)")), "A muted page makes a sound"
+    tab.run("player.click('Drive over the grid')")
+    assert not any(tab.run("microphone.record(microphone.now(), 1.5)")), "A muted page makes a sound"
     print("Mute cuts a crossing short, and keeps the next one silent.")
 
-    run("player.click('Mute')")
-    run("microphone.suspend()")
-    expect_equal(drive(run, 210, "Close"), "3 3 4 . . . ! . . . .")
+    tab.run("player.click('Mute')")
+    tab.run("microphone.suspend()")
+    expect_equal(drive(tab, 210, "Close"), "3 3 4 . . . ! . . . .", "The last crossing")
     print("The sound comes back after Mute, and after a phone has suspended it.")

@@ -34,6 +34,10 @@ def drive(speed, seconds):
     return f"player.choose({speed}, 'Close').then(() => {click('Drive over the grid', seconds)})"
 
 
+def fill_in(levels):
+    return f"player.fillIn('{levels}', () => camera.roll(0.2))"
+
+
 def game(first_speed, second_speed):
     """Uses every control that could tell something about the crate, short of lifting the cloth."""
     return [
@@ -42,7 +46,7 @@ def game(first_speed, second_speed):
         click("Ask"),
         drive(first_speed, 6),
         click("Hint"),
-        *[click(f"Bottle {slot}, level {level}") for slot, level in enumerate("122345", 1)],
+        fill_in("122345"),
         click("Test-drive my guess", 2),
         drive(second_speed, 2),
         click("Replay crossing 1", 2),
@@ -71,7 +75,7 @@ def game_by_ear(slots, first_speed, second_speed):
         write("Level 1 bottles, crossing 1", 1),
         "camera.roll(5)",
         click("Hint"),
-        *[click(f"Bottle {slot}, level {level}") for slot, level in enumerate("132345"[:slots], 1)],
+        fill_in("132345"[:slots]),
         write("Level 2 bottles, crossing 1", 1),
         write("Clinks, crossing 1", 2),
         click("Hint"),
@@ -92,9 +96,8 @@ def game_by_ear(slots, first_speed, second_speed):
 
 
 def film(browser, code, steps):
-    with browser.tab(f"/?crate={code}", "camera.js") as run:
-        run("player.arrive()")
-        return [run(f"{step}.then(camera.develop)") for step in steps]
+    with browser.tab(f"/?crate={code}", "camera.js") as tab:
+        return [tab.run(f"{step}.then(camera.develop)") for step in steps]
 
 
 def first_difference(shots, other_shots):
@@ -111,30 +114,30 @@ def frames(shots):
     return [shot for shot in shots if shot.startswith("<html")]
 
 
-with open_browser() as browser:
-    for code, other_code, first_speed, second_speed, telling_speed in PAIRS:
-        steps = game(first_speed, second_speed)
-        (*one, told), (*other, other_told) = (
-            film(browser, it, [*steps, drive(telling_speed, 3)]) for it in (code, other_code)
-        )
-        for step, shots, other_shots in zip(steps, one, other):
-            assert shots == other_shots, (
-                f"{step} tells {code} from {other_code}: {first_difference(shots, other_shots)}"
-            )
+def expect_alike(browser, code, other_code, steps, telling_step, compared=list):
+    """Plays both crates. What's `compared` of each step's shots has to be the same on the two.
 
-        # A camera that missed everything would get this far too.
-        assert sounds(told) != sounds(other_told) and frames(told) != frames(other_told)
+    The telling step comes last, and has to look different, since a camera that missed everything
+    would pass too. Returns both films, as the shots of each step.
+    """
+    one, other = (film(browser, it, [*steps, telling_step]) for it in (code, other_code))
+    for step, shots, other_shots in zip(steps, map(compared, one), map(compared, other)):
+        assert shots == other_shots, (
+            f"{step} tells {code} from {other_code}: {first_difference(shots, other_shots)}"
+        )
+
+    assert frames(one[-1]) != frames(other[-1]), f"{telling_step} shows no difference"
+    return one, other
+
+
+with open_browser() as browser:
+    for code, other_code, *speeds, telling_speed in PAIRS:
+        one, other = expect_alike(browser, code, other_code, game(*speeds), drive(telling_speed, 3))
+        assert sounds(one[-1]) != sounds(other[-1]), "The telling crossing sounds the same"
         print(f"{code} and {other_code} look and sound the same, until a crossing tells them apart.")
 
     for code, other_code, *speeds in PAIRS_BY_EAR:
         steps = game_by_ear(3 if code.startswith("dairy") else 6, *speeds)
-        (*one, told), (*other, other_told) = (
-            film(browser, it, [*steps, click("Turn it off")]) for it in (code, other_code)
-        )
-        for step, shots, other_shots in zip(steps, map(frames, one), map(frames, other)):
-            assert shots == other_shots, (
-                f"{step} tells {code} from {other_code}: {first_difference(shots, other_shots)}"
-            )
-
-        assert sounds(sum(one, [])) != sounds(sum(other, [])) and frames(told) != frames(other_told)
+        one, other = expect_alike(browser, code, other_code, steps, click("Turn it off"), frames)
+        assert sounds(sum(one[:-1], [])) != sounds(sum(other[:-1], [])), "The games sound the same"
         print(f"By ear, {code} and {other_code} look the same, until the switch goes off.")

@@ -30,6 +30,14 @@ window.player = (() => {
     await click(spacing);
   }
 
+  // Gives each bottle of the guess its level, from digits such as "231".
+  async function fillIn(levels, afterEach = () => {}) {
+    for (const [slot, level] of [...levels].entries()) {
+      await click(`Bottle ${slot + 1}, level ${level}`);
+      await afterEach();
+    }
+  }
+
   async function write(label, number) {
     find(label).value = number;
     find(label).dispatchEvent(new Event("change", { bubbles: true }));
@@ -44,5 +52,5 @@ window.player = (() => {
   // The page takes a link's code out of the address once it has opened that crate.
   const arrive = () => until(() => location.search === "" && find("Speed"));
 
-  return { pause, find, until, click, choose, write, goTo, arrive };
+  return { pause, find, until, click, choose, fillIn, write, goTo, arrive };
 })();

@@ -6,8 +6,10 @@ import widgets/toasts
 import widgets/tooltips
 import ./controls { Controls }
 import ./guess { Guess }
+import ./linked_crate  // This has only a task, which starts with the page.
 import ./listening { Listening }
 import ./logbook { Logbook }
+import ./questions
 import ./road { Road }
 import ./scene { Scene }
 import ./session
@@ -22,6 +24,9 @@ with Speaker = WebAudio {}
 
 // No sound goes around the mute button.
 claim never uses Speaker.play except [speaker.play]
+
+// No question goes around the check that its answer is still about the same game.
+claim never uses dialog.confirm except [questions.ask]
 
 view Page() {
   <div class="page">

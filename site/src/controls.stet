@@ -1,12 +1,12 @@
 // Where the player sets up the next crossing.
 import icons { Icon }
-import widgets/dialog
 import widgets/toasts
 import ./counts { Count }
 import ./deduction
 import ./dial { Dial }
 import ./driving
 import ./known
+import ./questions
 import ./road { lowest_speed, speed_step }
 import ./session
 import ./shaking { Crossing, Spacing }
@@ -53,14 +53,13 @@ fn blank_counts() -> Text {
 }
 
 fn ask_the_driver(crossing: Crossing) {
-  before = session.game
-  if not before.was_helped {
-    is_sure = await dialog.confirm(
+  if not session.game.was_helped {
+    is_sure = await questions.ask(
       "Ask the driver?",
       detail: "The driver will set up a telling crossing, but this crate can't then win the Thrifty star.",
       accept: "Ask",
     )
-    if not is_sure or session.game != before { return }
+    if not is_sure { return }
   }
 
   if not session.note_help() { return }

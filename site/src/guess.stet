@@ -2,12 +2,12 @@
 import browser
 import icons { Icon }
 import extra/sortable
-import widgets/dialog
 import ./bottle { Bottle }
 import ./driving
 import ./fit { fit_of }
 import ./game { GuessBottle }
 import ./known
+import ./questions
 import ./session
 import ./shaking { Level }
 import ./sharing
@@ -60,14 +60,13 @@ action lift_cloth() {
   // A crossing that's still being heard counts in the verdict, so it has to count in the warning.
   driving.stop()
   if not @misfits.is_empty() {
-    before = session.game
-    is_sure = await dialog.confirm(
+    is_sure = await questions.ask(
       "Lift the cloth anyway?",
       detail: "You get one guess. {advice()}",
       accept: "Lift it",
       decline: "Keep thinking",
     )
-    if not is_sure or session.game != before { return }
+    if not is_sure { return }
   }
 
   if not session.lift_cloth() { return }

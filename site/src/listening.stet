@@ -1,6 +1,6 @@
 // The switch that leaves the counting to the player, and the keys that teach the sounds.
 import icons { Icon }
-import widgets/dialog
+import ./questions
 import ./score { Strike, Voice }
 import ./session
 import ./speaker
@@ -9,16 +9,15 @@ import ./speaker
 action set_by_ear(is_on: Bool) {
   skip if running
 
-  before = session.game
-  if not is_on and not before.heard.is_empty() {
-    is_sure = await dialog.confirm(
+  if not is_on and not session.game.heard.is_empty() {
+    is_sure = await questions.ask(
       "Stop playing by ear?",
       detail: "The page will show its traces and counts in place of yours. This game can't go back to By ear, or win Good Ear.",
       accept: "Turn it off",
       decline: "Keep listening",
       is_destructive: true,
     )
-    if not is_sure or session.game != before { return }
+    if not is_sure { return }
   }
 
   session.set_by_ear(is_on)

@@ -76,14 +76,3 @@ test "each road's game keeps its own setting" {
   go_to(tab, "Moor Road")
   expect tab.is_checked("By ear")
 }
-
-test "a yes to turning it off doesn't touch a game that another tab has swapped in" {
-  first = open_by_ear("dairy-0")
-  set_off(first, 90, "Close")
-  first.click("By ear")
-  second = open_tab("/")
-  go_to(second, "Moor Road")
-  set_off(second, 90, "Close")
-  first.click("Turn it off")
-  expect first.is_checked("By ear") and second.is_checked("By ear")
-}

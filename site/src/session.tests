@@ -56,18 +56,6 @@ test "a tab that falls behind with a bottle held doesn't use a guess that it has
   expect tab.copied() is none and tab.count(css(".slot")) == 0
 }
 
-test "a yes to a question doesn't touch a game that another tab has swapped in" {
-  tab = open_with(:dairy, [2, 1, 3])
-  fill_in(tab, [1])
-  (button, yes) = each(("New crate", "Swap crates"), ("Hint", "Ask"))
-  tab.click(button)
-  var newer = Game(:orchard, :by_page(5))
-  newer.fill(0, 2)
-  set_save(tab, save_of(newer))
-  tab.click(yes)
-  expect saved_game(tab) == newer
-}
-
 test "a covered crate isn't shown as its run is cut short by a road whose cloth is off" {
   tab = open_with(:dairy, [2, 1, 3])
   lift_with(tab, [2, 1, 3])

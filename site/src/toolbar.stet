@@ -1,47 +1,15 @@
-// The buttons at the top of the page, and the link that it may have been opened by.
+// The buttons at the top of the page.
 import icons { Icon }
-import router
-import widgets/dialog
-import widgets/toasts
 import ./help { Help }
-import ./link
+import ./questions { may_abandon }
 import ./session
 import ./sharing
 import ./speaker
-
-// Asks first, if the player has started on the present crate and not finished.
-fn may_abandon(question: Str) -> Bool {
-  before = session.game
-  if not before.is_under_way() { return true }
-  is_sure = await dialog.confirm(
-    question,
-    detail: "Your traces and your guess on {before.road.title} will be lost.",
-    accept: "Swap crates",
-    is_destructive: true,
-  )
-  is_sure and session.game == before
-}
 
 action repack() {
   skip if running
 
   if await may_abandon("Pack a new crate?") { session.repack() }
-}
-
-// The code is taken out of the address, so that a reload doesn't bring back a finished crate.
-task open_linked_crate {
-  code = router.query("crate") else return
-  is_by_ear = router.query("by") == "ear"
-  router.replace("?")
-  (road, packing) = link.read_code(code) else {
-    toasts.show("That link doesn't lead to a crate.", kind: :warning)
-    return
-  }
-
-  session.go_to_or_start(road, packing, is_by_ear)
-  if session.packing != packing and await may_abandon("Open the crate from this link?") {
-    session.load_crate(packing, is_by_ear)
-  }
 }
 
 pub view Toolbar() {

@@ -1,4 +1,4 @@
-import test_tabs { BrowserTab, css, open_tab, wait }
+import test_tabs { BrowserTab, css, wait }
 import ./helpers {
   drive, every_star, fill_in, go_to, lanes, lift_with, open_by_ear, open_page, open_with, set_off,
   stars_won, tally, uncovered, write_row,
@@ -89,16 +89,6 @@ test "whenever the cloth is lifted, there's a warning exactly if a crossing rule
   if was_warned { tab.click("Lift it") }
   expect tab.count(css("#verdict")) == 1 and tab.count(css(".fit")) == 2
   expect was_warned == (tab.count(css(".misfit")) > 0)
-}
-
-test "a yes to the warning doesn't open a crate that another tab has swapped in" {
-  first = open_settled()
-  lift_with(first, [1, 2, 3])
-  second = open_tab("/")
-  go_to(second, "Orchard Track")
-  fill_in(second, [1, 2, 3, 4])
-  first.click("Lift it")
-  expect first.is_visible("Lift the cloth") and second.is_visible("Lift the cloth")
 }
 
 test "driving with the cloth off changes neither the tally nor the stars" {

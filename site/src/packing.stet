@@ -8,6 +8,8 @@ import ./shaking { Crossing, Level }
 // has to go on drawing the same numbers, and the roads have to keep their order.
 pub type Seed = Int where 0 <= it <= 999_999
 
+pub fn random_seed() -> Seed { Random.below(1_000_000) }
+
 // Whatever other way the crate might have been packed, some crossing on offer would sound
 // different.
 pub spec fn is_distinguishable(road: Road, crate: [Level]) -> Bool {

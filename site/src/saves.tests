@@ -78,8 +78,8 @@ test "a saved game by ear on a friend's crate opens with its counts, its link an
 }
 
 test "the same moves still write that save, letter for letter" {
-  first_seed = ("bottles-over-the-cattle-grid/first_seed", "359800")
-  tab = open_page("/?crate=moor-packed-jddvhvkktb&by=ear", stored: [first_seed])
+  seed = ("bottles-over-the-cattle-grid/first_seed", "359800")
+  tab = open_page("/?crate=moor-packed-jddvhvkktb&by=ear", stored: [seed])
   drive(tab, 150, "Close")
   write_row(tab, 1, "1 2 1")
   expect save_in(tab) == save_with_a_stamp
@@ -130,10 +130,10 @@ test "an old save opens even if there's no room to copy it" {
 }
 
 test "an earlier version's first crate and Mute are kept, though no move was saved" {
-  (muted, later) = each(("true", "false"), ("false", "true"))
-  tab = open_page("/", stored: [("first_seed", "4217"), ("muted", muted)])
+  (earlier, later) = each(("true", "false"), ("false", "true"))
+  tab = open_page("/", stored: [("first_seed", "4217"), ("muted", earlier)])
   for _ in 0..2 {
-    expect "{is_muted(tab)}" == muted
+    expect "{is_muted(tab)}" == earlier
     expect link_from(tab) == "/?crate=dairy-4217"
     tab.store(:local, "muted", later)
     tab.store(:local, "first_seed", "7")

@@ -1,33 +1,12 @@
 // The game that's being played, and the settings for its next crossing.
-import storage
 import ./counts { Subject }
-import ./game { Game }
-import ./packing { Packing, Seed, crate_of }
+import ./packing { Packing, crate_of, random_seed }
 import ./progress { Progress }
 import ./road { Road }
 import ./saves
 import ./shaking { Crossing, Level, Spacing, Speed }
 
-// A player's first crate can be shared before any move has saved it, so its seed is kept at once.
-// It has a key of its own, so that opening the page never writes over progress that it can't read.
-var drawn_seed = saves.inherited_seed else new_seed()
-live first_seed = storage.slot(saves.first_seed_key, @drawn_seed, shows_notice: false)
-
-task keep_first_seed {
-  run while @first_seed.found is none
-
-  @first_seed.set(@drawn_seed)
-}
-
-live new_progress = Progress { game: Game(:dairy, :by_page(@first_seed.value)) }
-live saved = storage.slot(saves.progress_key, saves.inherited_progress else @new_progress)
-
-// Another page may write over the old save before the player's next move.
-task keep_inherited_progress {
-  if saves.inherited_progress is not none { @saved.set(@saved.value) }
-}
-
-pub live game = @saved.value.game
+pub live game = saves.progress.value.game
 pub live road = @game.road
 pub live packing = @game.packing()
 pub live crate = crate_of(@road, @packing)
@@ -40,33 +19,33 @@ var settings = Crossing { speed: 90, spacing: :close }
 // The crossing that the controls are set to. The settings may be from a faster road.
 pub live chosen = Crossing { ..@settings, speed: min(@settings.speed, @road.top_speed) }
 
-fn new_seed() -> Seed { Random.below(1_000_000) }
-
 pub fn set_speed(speed: Speed) { @settings.speed = speed }
 
 pub fn set_spacing(spacing: Spacing) { @settings.spacing = spacing }
 
 pub fn choose(crossing: Crossing) { @settings = crossing }
 
-pub fn stars_on(road: Road) -> Int { @saved.value.stars_on(road) }
+pub fn stars_on(road: Road) -> Int { saves.progress.value.stars_on(road) }
 
-pub fn has_good_ear_on(road: Road) -> Bool { @saved.value.good_ears.has(road) }
+pub fn has_good_ear_on(road: Road) -> Bool { saves.progress.value.good_ears.has(road) }
 
-pub fn go_to(road: Road) { go_to_or_start(road, :by_page(new_seed()), @game.is_by_ear) }
+pub fn go_to(road: Road) {
+  go_to_or_start(road, :by_page(random_seed()), @game.is_by_ear)
+}
 
 // The packing and the setting are used only if the road has no game yet.
 pub fn go_to_or_start(road: Road, packing: Packing, is_by_ear: Bool) {
-  @saved.change(it => it.go_to(road, packing, is_by_ear))
+  saves.progress.change(it => it.go_to(road, packing, is_by_ear))
 }
 
 // Goes to a road to play, so a crate that's already been opened there is replaced.
 pub fn move_on_to(road: Road) {
   was_by_ear = @game.is_by_ear
   go_to(road)
-  if @game.is_lifted { load_crate(:by_page(new_seed()), was_by_ear) }
+  if @game.is_lifted { load_crate(:by_page(random_seed()), was_by_ear) }
 }
 
-pub fn repack() { load_crate(:by_page(new_seed()), @game.is_by_ear) }
+pub fn repack() { load_crate(:by_page(random_seed()), @game.is_by_ear) }
 
 pub fn load_crate(next: Packing, is_by_ear: Bool) {
   _ = play((edit it) => it.repack(next, is_by_ear))
@@ -94,7 +73,7 @@ pub fn lift_cloth() -> Bool { play((edit it) => it.lift_cloth()) and @game.is_li
 // moves, and then it only catches up, and this returns false.
 fn play(move: pure fn(edit Progress)) -> Bool {
   shown = @game
-  @saved.change(it => {
+  saves.progress.change(it => {
     if it.game != shown { return false }
     move(edit it)
     true

@@ -1,4 +1,5 @@
 import test_tabs { css, wait }
+import ./game { Game }
 import ./helpers {
   fill_in, lift_with, open_with, rows, save_of, saved_game, set_off, set_save, tally, uncovered,
 }

@@ -1,6 +1,5 @@
 // Plays what the synthesizer makes. It's behind a port, so that tests can hear it too.
 import browser
-import storage
 import ./saves
 import ./score { Strike }
 import ./synth
@@ -10,19 +9,14 @@ pub port Speaker {
   hush()
 }
 
-live muted = storage.slot(saves.muted_key, saves.inherited_mute)
-pub live is_muted = @muted.value
-
-task keep_inherited_mute {
-  if saves.inherited_mute { @muted.set(true) }
-}
+pub live is_muted = saves.muted.value
 
 // Plays these strikes after `delay` seconds, over whatever is sounding already.
 pub fn play(strikes: [Strike], delay: F64 = 0.0) {
   if not @is_muted { Speaker.play(strikes, delay) }
 }
 
-pub fn toggle_mute() { @muted.set(not @is_muted) }
+pub fn toggle_mute() { saves.muted.set(not @is_muted) }
 
 // Mute may have been pressed in another tab.
 task hush_when_muted {

@@ -13,8 +13,8 @@ pub data GuessBottle { key id: Int, level: Level? = none }
 // The crate isn't kept here, since its packing gives it. That keeps the answer out of what's saved.
 pub type Game {
   pub readonly road: Road,
-  // The packing is in three fields, since older saves have just a seed.
-  seed: Seed,
+  // The packing is in three fields, since the first saves have just a seed.
+  seed_or_disguise: Seed,
   is_packed_by_hand: Bool = false,
   stamp: Stamp? = none,
   pub readonly bottles: List<GuessBottle>,
@@ -32,7 +32,7 @@ pub type Game {
   claim every subject, number in @written { @is_by_ear and 0 <= number <= subject.most_on(@road) }
   claim every method { follows(old self, self) }
 
-pub Game is Json
+pub Game is Json { seed_or_disguise as "seed" }
 
 // No move swaps the crate, takes back a crossing or a hint, or changes a game whose cloth is off.
 // Nor does one make a game by ear once the page has counted a crossing for it.
@@ -53,13 +53,20 @@ pub fn Game.new(road: Road, packing: Packing, is_by_ear: Bool = false) -> Game {
 
   bottles = List.filled_by(road.slots, id => GuessBottle { id })
   match packing {
-    :by_page(seed) => Game { road, seed, is_by_ear, bottles }
-    :by_hand(seed, stamp) => Game { road, seed, is_packed_by_hand: true, stamp, is_by_ear, bottles }
+    :by_page(seed) => Game { road, seed_or_disguise: seed, is_by_ear, bottles }
+    :by_hand(disguise, stamp) => Game {
+      road,
+      seed_or_disguise: disguise,
+      is_packed_by_hand: true,
+      stamp,
+      is_by_ear,
+      bottles,
+    }
   }
 }
 
 pub fn Game.packing(self) -> Packing {
-  if @is_packed_by_hand { :by_hand(@seed, @stamp) } else { :by_page(@seed) }
+  if @is_packed_by_hand { :by_hand(@seed_or_disguise, @stamp) } else { :by_page(@seed_or_disguise) }
 }
 
 // The player's guess, once every bottle has a level.

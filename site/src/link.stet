@@ -1,47 +1,57 @@
-// A link to a crate has a code such as "moor-4217", which gives its road and its seed. For a crate
-// that was packed by hand, it's such as "moor-packed-jddvhvkktb", or "moor-packed-316343" if
-// it has no stamp.
-import ./packing { Packing, Seed, Stamp, crate_of, fresh_stamp, pack_by_hand, unpack }
+// The code in a link, which gives a crate's road and its packing:
+// - "moor-4217" has the seed of a crate that the page packed.
+// - "moor-packed-jddvhvkktb" spells the disguise and the stamp of one that was packed by hand.
+// - "moor-packed-316343" has a disguise alone. It was packed before there were stamps, and Copy a
+//   link passes it on as it came.
+import ./packing { Disguise, Packing, Seed, Stamp, crate_of, fresh_stamp, pack_by_hand, unpack }
 import ./road { Road }
 import ./shaking { Level }
 
 pub fn code_of(road: Road, packing: Packing) -> Text {
   match packing {
     :by_page(seed) => "{road.name}-{seed}"
-    :by_hand(seed, none) => "{road.name}-packed-{seed}"
-    :by_hand(seed, some(stamp)) => "{road.name}-packed-{label_of(seed, stamp)}"
+    :by_hand(disguise, none) => "{road.name}-packed-{disguise}"
+    :by_hand(disguise, some(stamp)) => "{road.name}-packed-{label_of(disguise, stamp)}"
   }
 }
 
 pub fn read_code(code: Str) -> (Road, Packing)? {
   (name, some(rest)) = code.cut('-') else return none
   road = try Road.from_name(name)
-  label = rest.strip_prefix("packed-") else return (road, :by_page(try read_seed(rest)))
-  (seed, stamp) = try read_label(label)
-  if unpack(road, seed) is none { none } else { (road, :by_hand(seed, stamp)) }
+  label = rest.strip_prefix("packed-") else return (road, :by_page(try Seed.of(try rest.to_int())))
+  (disguise, stamp) = try read_label(label)
+  if unpack(road, disguise) is none { none } else { (road, :by_hand(disguise, stamp)) }
 }
 
-fn read_seed(number: Str) -> Seed? { Seed.of(try number.to_int()) }
-
-fn read_label(label: Str) -> (Seed, Stamp?)? {
-  if label.size != label_size { return (try read_seed(label), none) }
+fn read_label(label: Str) -> (Disguise, Stamp?)? {
+  if label.size != label_size { return (try Disguise.of(try label.to_int()), none) }
   number = try read_letters(label.bytes)
-  stamp = try Stamp.of(number / prime)
-  (try Seed.of((number - stamp * stride).floor_mod(prime)), stamp)
+  stamp = try Stamp.of(number / label_modulus)
+  (try Disguise.of((number - stamp * stamp_stride).floor_mod(label_modulus)), stamp)
 }
 
-// Links rely on these. The letters have no vowels, so they spell no words, and no digits, so they
-// show neither the levels nor an older link's number.
-const prime = 1_000_003
-const stride = 618_036
+// Links rely on the four constants below, so none can change.
+
+// This is the first prime above every disguise and stamp. So a shifted disguise can be shifted
+// back, and no two stamps shift it alike.
+const label_modulus = 1_000_003
+
+// About 0.618 of the modulus, the golden ratio, gives stamps that are close shifts that are far
+// apart. packing.stet's disguise_factor is the same number, but the two needn't agree.
+const stamp_stride = 618_036
+
+// These have no vowels, so they spell no words, and no digits, so they show neither the levels nor
+// an older link's number.
 const letters = "bcdfghjkmnpqrstv"
 const label_size = 10
 
-// The stamp shifts the seed, so two labels for the same bottles look no more alike than any others.
-fn label_of(seed: Seed, stamp: Stamp) -> Text {
-  claim read_label(result) == some((seed, some(stamp)))
+// The stamp shifts the disguise, so two labels for the same bottles look no more alike than any
+// others.
+fn label_of(disguise: Disguise, stamp: Stamp) -> Text {
+  claim read_label(result) == some((disguise, some(stamp)))
 
-  spell(stamp * prime + (seed + stamp * stride) % prime, label_size)
+  shifted = (disguise + stamp * stamp_stride) % label_modulus
+  spell(stamp * label_modulus + shifted, label_size)
 }
 
 // Whether these letters are the number's digits in base 16.
@@ -82,9 +92,9 @@ pub proof fn a_friend_gets_what_was_packed(road: Road, crate: [Level], stamp: St
   }
 
   // No road's name has a dash in it.
-  if pack_by_hand(road, crate, stamp) is some(:by_hand(seed, _)) {
-    rest = "packed-{label_of(seed, stamp)}"
-    prove code_of(road, :by_hand(seed, stamp)).cut('-') == (road.name, some(rest[..]))
+  if pack_by_hand(road, crate, stamp) is some(:by_hand(disguise, _)) {
+    rest = "packed-{label_of(disguise, stamp)}"
+    prove code_of(road, :by_hand(disguise, stamp)).cut('-') == (road.name, some(rest[..]))
   }
 }
 

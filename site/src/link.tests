@@ -1,6 +1,6 @@
 import random
 
-// These are 1 2 3 and 2 3 1 on Dairy Lane.
+// These are the disguises of 1 2 3 and 2 3 1 on Dairy Lane.
 const one_two_three = 19_720
 const two_three_one = 768_730
 
@@ -9,8 +9,11 @@ test "a packed crate's code reads back, with or without a stamp" (stamp: Stamp?)
   expect read_code(code_of(:dairy, packing)) == some((Road.dairy, packing))
 }
 
-test "a stamped code has ten letters, and no digit to show a level" (seed: Seed, stamp: Stamp) {
-  label = label_of(seed, stamp)
+test "a stamped code has ten letters, and no digit to show a level" (
+  disguise: Disguise,
+  stamp: Stamp,
+) {
+  label = label_of(disguise, stamp)
   expect label.size == 10 and label.bytes.all(letter => letter is 'a'..='z')
 }
 

@@ -17,6 +17,6 @@ task open_linked_crate {
 
   session.go_to_or_start(road, packing, is_by_ear)
   if session.packing != packing and await may_abandon("Open the crate from this link?") {
-    session.load_crate(packing, is_by_ear)
+    session.swap_crate(packing, is_by_ear)
   }
 }

@@ -50,7 +50,7 @@ test "a link to the player's own crate keeps their game, even once its cloth is 
   expect tab.is_visible("That's the crate!")
 }
 
-test "a crate that's packed by hand isn't taken for the page's, with the same seed or bottles" {
+test "a crate that's packed by hand isn't taken for the page's, with the same number or bottles" {
   // The packed crate is 2 3 1, and so is dairy-0.
   (held, linked) = each(
     ("dairy-768730", "dairy-packed-768730"),

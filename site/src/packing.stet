@@ -1,14 +1,28 @@
-// Packs crates that can be worked out.
+// Packs crates that can be worked out, at random for the page, or by hand for a friend.
 import random
 import ./crate { is_same_or_mirrored, listen }
 import ./road { Road }
 import ./shaking { Crossing, Level }
 
-// A road and a seed always give the same crate. Links and saved games rely on that, so the packer
-// has to go on drawing the same numbers, and the roads have to keep their order.
-pub type Seed = Int where 0 <= it <= 999_999
+// How a crate was packed. Links and saved games hold this in place of its bottles, so on a given
+// road, a packing has to mean the same bottles forever. Older ones have no stamp.
+pub type Packing = by_page(Seed) | by_hand(Disguise, Stamp?)
 
-pub fn random_seed() -> Seed { Random.below(1_000_000) }
+// Each of a packing's numbers is below this.
+const number_limit = 1_000_000
+
+// Seeds the random numbers from which the page draws a crate.
+pub type Seed = Int where 0 <= it < number_limit
+
+// A crate's levels, scrambled so that nobody sees them at a glance. Nothing about it is random.
+pub type Disguise = Int where 0 <= it < number_limit
+
+// Sets one packing by hand apart from another of the same bottles.
+pub type Stamp = Int where 0 <= it < number_limit
+
+pub fn random_seed() -> Seed { Random.below(number_limit) }
+
+pub fn random_stamp() -> Stamp { Random.below(number_limit) }
 
 // Whatever other way the crate might have been packed, some crossing on offer would sound
 // different.
@@ -38,7 +52,8 @@ pub fn sound_alike(a: [Level], b: [Level], crossings: [Crossing]) -> Bool {
 }
 
 // Fills the slots at random, and repacks until the crate can be told from every other. A crate of
-// bottles that are all alike is repacked too, since it has no order to work out.
+// bottles that are all alike is repacked too, since it has no order to work out. Links and saved
+// games rely on this drawing the same numbers for a seed, and on the roads keeping their order.
 pub fn pack(road: Road, seed: Seed) -> List<Level> {
   claim road.allows(result)
   claim is_distinguishable(road, result)
@@ -50,22 +65,23 @@ pub fn pack(road: Road, seed: Seed) -> List<Level> {
   }
 }
 
-// Sets one packing by hand apart from another of the same bottles.
-pub type Stamp = Int where 0 <= it <= 999_999
-
-// Who packed a crate. On a given road, that and the seed always give the same bottles. Older links
-// and saves have no stamp.
-pub type Packing = by_page(Seed) | by_hand(Seed, Stamp?)
-
 // The stamp that was drawn, unless the crate that the player holds has it. This isn't given the
 // guess, so it can't treat a right one differently.
 pub fn fresh_stamp(drawn: Stamp, held: Packing) -> Stamp {
-  if held is :by_hand(_, some(stamp)) and stamp == drawn { (drawn + 1) % 1_000_000 } else { drawn }
+  is_taken = held is :by_hand(_, some(stamp)) and stamp == drawn
+  if is_taken { (drawn + 1) % number_limit } else { drawn }
 }
 
-// The seed of a crate that's packed by hand is its levels, read as one number and scrambled so that
-// nobody sees them at a glance. Links and saved games rely on this too.
-fn disguise(crate: [Level]) -> Seed { as_number(crate) * 618_036 % 999_983 }
+// This is the last prime below number_limit. It's above any crate's levels read as one number, so
+// no two crates share a disguise.
+const disguise_modulus = 999_983
+
+// About 0.618 of the modulus, the golden ratio, puts crates that are alike far apart. With this
+// one, no disguise happens to spell its own levels. link.stet's stamp_stride is the same number,
+// but the two needn't agree. Links and saved games rely on both, so neither can change.
+const disguise_factor = 618_036
+
+fn disguise_of(crate: [Level]) -> Disguise { as_number(crate) * disguise_factor % disguise_modulus }
 
 fn as_number(crate: [Level]) -> Int {
   require crate.size <= 6
@@ -82,29 +98,31 @@ pub fn pack_by_hand(road: Road, crate: [Level], stamp: Stamp) -> Packing? {
 
   claim (result is none) == not is_distinguishable(road, crate)
   claim if result is some(packing) {
-    packing is :by_hand(seed, stamped) and stamped == stamp and unpack(road, seed) == crate.list()
+    packing is :by_hand(disguise, stamped)
+      and stamped == stamp
+      and unpack(road, disguise) == crate.list()
   }
 
   claim if result is some(packing) { crate_of(road, packing) == crate }
 
-  // No other crate on this road has the same seed.
+  // No other crate on this road has the same disguise.
   prove every row: List<Level> {
-    if road.allows(row) and disguise(row) == disguise(crate) { row == crate }
+    if road.allows(row) and disguise_of(row) == disguise_of(crate) { row == crate }
   }
 
-  if has_twin(road, crate) { none } else { :by_hand(disguise(crate), stamp) }
+  if has_twin(road, crate) { none } else { :by_hand(disguise_of(crate), stamp) }
 }
 
-// The crate that was packed by hand to get this seed. Most seeds have none.
-pub fn unpack(road: Road, seed: Seed) -> List<Level>? {
+// The fair crate that has this disguise. Most numbers are no crate's.
+pub fn unpack(road: Road, disguise: Disguise) -> List<Level>? {
   claim if result is some(crate) { road.allows(crate) and is_distinguishable(road, crate) }
 
-  crate = try road.arrangements().first_where(row => disguise(row) == seed)
+  crate = try road.arrangements().first_where(row => disguise_of(row) == disguise)
   if has_twin(road, crate) { none } else { crate }
 }
 
-// What's under the cloth. Only an edited save can have a seed that doesn't unpack, and then its
-// crate is repacked, as any unfair one is.
+// What's under the cloth. Only an edited save can have a disguise that doesn't unpack. Then its
+// crate is repacked, as any unfair one is, with that number for a seed.
 pub fn crate_of(road: Road, packing: Packing) -> List<Level> {
   claim road.allows(result)
   claim is_distinguishable(road, result)
@@ -112,6 +130,6 @@ pub fn crate_of(road: Road, packing: Packing) -> List<Level> {
 
   match packing {
     :by_page(seed) => pack(road, seed)
-    :by_hand(seed, _) => unpack(road, seed) else pack(road, seed)
+    :by_hand(disguise, _) => unpack(road, disguise) else pack(road, disguise)
   }
 }

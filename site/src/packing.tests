@@ -31,8 +31,8 @@ test "each road has plenty of fair crates, and only those are packed" {
   expect packed.size >= 10
 }
 
-// A link or a saved game holds only a road and a seed, so these can never change. Several of them
-// are repacked, both for being all alike and for having a twin.
+// Links and saved games give the page's own crates by road and seed, so these can never change.
+// Several of them are repacked, both for being all alike and for having a twin.
 table shipped_crates(road: Road) -> Str {
   :dairy   => "231 322 131 321 132 122 133 313 322 321 211 113"
   :orchard => "2433 2441 3131 3332 2232 2443 2213 3331 1244 1123 1322 1421"
@@ -70,9 +70,10 @@ test "bottles that are all alike can be packed by hand" {
   }
 }
 
-test "a seed that stands for no fair crate doesn't unpack, and is repacked" {
-  seed = disguise(each<List<Level>>([1, 1, 1, 2, 1], [1, 2, 3], [5, 4, 3, 2, 1]))
-  expect unpack(:moor, seed) is none and crate_of(:moor, :by_hand(seed, none)) == pack(:moor, seed)
+test "a disguise that stands for no fair crate doesn't unpack, and is repacked" {
+  disguise = disguise_of(each<List<Level>>([1, 1, 1, 2, 1], [1, 2, 3], [5, 4, 3, 2, 1]))
+  expect unpack(:moor, disguise) is none
+  expect crate_of(:moor, :by_hand(disguise, none)) == pack(:moor, disguise)
 }
 
 // Whether `text` has these levels in order, whatever is between them.
@@ -82,10 +83,10 @@ fn spells(text: Str, levels: [Level]) -> Bool {
   spells(rest, levels[1..])
 }
 
-test "no seed spells out its crate's levels, either way around" {
+test "no disguise spells out its crate's levels, either way around" {
   expect spells("1-203", [1, 2, 3]) and not spells("132", [1, 2, 3])
   for crate in each(Road.all).arrangements() {
-    seed = "{disguise(crate)}"
-    expect not spells(seed, crate) and not spells(seed, crate.reversed())
+    digits = "{disguise_of(crate)}"
+    expect not spells(digits, crate) and not spells(digits, crate.reversed())
   }
 }

@@ -78,7 +78,7 @@ pub fn Progress.lift_cloth(edit self) {
 }
 
 // Throws the present game away, for a new crate on the same road.
-pub fn Progress.repack(edit self, packing: Packing, is_by_ear: Bool) {
+pub fn Progress.swap_crate(edit self, packing: Packing, is_by_ear: Bool) {
   claim identical(self, Progress { ..old self, game: Game(old @game.road, packing, is_by_ear) })
 
   @game = Game(@game.road, packing, is_by_ear)

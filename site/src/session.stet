@@ -42,13 +42,13 @@ pub fn go_to_or_start(road: Road, packing: Packing, is_by_ear: Bool) {
 pub fn move_on_to(road: Road) {
   was_by_ear = @game.is_by_ear
   go_to(road)
-  if @game.is_lifted { load_crate(:by_page(random_seed()), was_by_ear) }
+  if @game.is_lifted { swap_crate(:by_page(random_seed()), was_by_ear) }
 }
 
-pub fn repack() { load_crate(:by_page(random_seed()), @game.is_by_ear) }
+pub fn take_new_crate() { swap_crate(:by_page(random_seed()), @game.is_by_ear) }
 
-pub fn load_crate(next: Packing, is_by_ear: Bool) {
-  _ = play((edit it) => it.repack(next, is_by_ear))
+pub fn swap_crate(next: Packing, is_by_ear: Bool) {
+  _ = play((edit it) => it.swap_crate(next, is_by_ear))
 }
 
 pub fn set_by_ear(is_on: Bool) { _ = play((edit it) => it.game.set_by_ear(is_on)) }

@@ -2,7 +2,7 @@
 import browser
 import widgets/toasts
 import ./link
-import ./packing { Packing, fresh_stamp, pack_by_hand }
+import ./packing { Packing, fresh_stamp, pack_by_hand, random_stamp }
 import ./session
 
 const empty_bottle = "A bottle is still empty. Give each one a level first."
@@ -23,7 +23,7 @@ pub action pack_for_friend() {
   claim before pack_by_hand(_, _, used) { fresh_stamp returned used }
 
   guess = session.guess else return refuse(empty_bottle)
-  stamp = fresh_stamp(Random.below(1_000_000), session.packing)
+  stamp = fresh_stamp(random_stamp(), session.packing)
   packing = pack_by_hand(session.road, guess, stamp) else return refuse(unfair_crate)
   await offer_link(packing, "the crate that you packed")
 }

@@ -6,17 +6,17 @@ import ./session
 import ./sharing
 import ./speaker
 
-action repack() {
+action ask_for_new_crate() {
   skip if running
 
-  if await may_abandon("Pack a new crate?") { session.repack() }
+  if await may_abandon("Pack a new crate?") { session.take_new_crate() }
 }
 
 pub view Toolbar() {
   var shows_help = false
 
   <div class="tools">
-    <Tool label="New crate" on.click={repack()}><Icon name={icons.refresh_cw}/></Tool>
+    <Tool label="New crate" on.click={ask_for_new_crate()}><Icon name={icons.refresh_cw}/></Tool>
     <Tool label="Copy a link to this crate" on.click={sharing.copy_link()}>
       <Icon name={icons.link}/>
     </Tool>

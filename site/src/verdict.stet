@@ -109,6 +109,8 @@ view WhatNext(is_right: Bool) {
         "On to {road.title}"<Icon name={icons.arrow_right}/>
       </button>
     }
-    <button class.primary={@next_road is none} on.click={session.repack()}>"Another crate"</button>
+    <button class.primary={@next_road is none} on.click={session.take_new_crate()}>
+      "Another crate"
+    </button>
   </div>
 }

@@ -98,6 +98,24 @@ pub proof fn a_friend_gets_what_was_packed(road: Road, crate: [Level], stamp: St
   }
 }
 
+// So does the code with a number, which is the same packing without its stamp.
+pub proof fn a_numbered_code_opens_what_was_packed(road: Road, crate: [Level], stamp: Stamp) {
+  require road.allows(crate)
+
+  claim if pack_by_hand(road, crate, stamp) is some(:by_hand(disguise, _)) {
+    packing = Packing.by_hand(disguise, none)
+    read_code(code_of(road, packing)) == some((road, packing)) and crate_of(road, packing) == crate
+  }
+
+  if pack_by_hand(road, crate, stamp) is some(:by_hand(disguise, _)) {
+    // The number is too short to be taken for letters.
+    prove "{disguise}".size < label_size
+    prove read_label("{disguise}") == some((disguise, none))
+    rest = "packed-{disguise}"
+    prove code_of(road, :by_hand(disguise, none)).cut('-') == (road.name, some(rest[..]))
+  }
+}
+
 // Packing can't be used to check a guess. Right or wrong, and whoever packed the crate that's held,
 // the page takes the code for another crate's.
 pub proof fn a_packed_guess_is_never_the_held_crate(

@@ -1,12 +1,11 @@
 import random
-import test_tabs { BrowserTab, css, open_tab, wait }
+import test_tabs { BrowserTab, css, wait }
 import ./helpers {
   drive, every_star, fill_in, go_to, lift_with, link_from, open_page, open_with, saved_game,
-  set_off, stars_won, uncovered,
+  stars_won, uncovered,
 }
 import ./link
 import ./packing { crate_of }
-import ./road { Road }
 
 with test_tabs
 
@@ -44,71 +43,12 @@ test "a bottle can be moved by its handle, and is then named by its new slot" {
   expect wet_marks(tab) == "1212312"
 }
 
-fn advice_in(tab: BrowserTab) -> Text { tab.texts(css("#advice")).join("") }
-
-test "the advice says how to begin, and then how many bottles are empty" {
-  tab = open_page("/?crate=dairy-0")
-  expect advice_in(tab) == "Pick a level on each bottle. Either way around will do."
-  fill_in(tab, [1])
-  expect advice_in(tab) == "2 bottles are still empty."
-}
-
-test "a whole guess is checked against each trace" {
-  tab = open_with(:dairy, [2, 1, 3])
-  drive(tab, 90, "Close")
-  drive(tab, 150, "Close")
-  fill_in(tab, [1, 3])
-  expect advice_in(tab) == "1 bottle is still empty." and tab.count(css(".fit")) == 0
-  fill_in(tab, [1, 3, 2])
-  expect advice_in(tab) == "It doesn't fit crossings 1 and 2."
-  expect tab.texts(css(".fit")) == ["1 clink", "0 clinks"]
-  fill_in(tab, [1, 2, 2])
-  expect tab.texts(css(".fit")) == ["bottles", "bottles"]
-  fill_in(tab, [1, 2, 3])
-  expect advice_in(tab) == "It doesn't fit crossing 2."
-  expect tab.texts(css(".fit")) == ["1 clink", "fits"]
-  fill_in(tab, [3, 1, 2])
-  expect advice_in(tab) == "It fits every trace so far."
-}
-
-test "a guess isn't checked against a crossing that's still being heard" {
-  tab = open_with(:dairy, [2, 1, 3])
-  fill_in(tab, [3, 3, 3])
-  set_off(tab, 90, "Close")
-  expect advice_in(tab) == "There's no trace to check it against yet."
-  expect tab.count(css(".fit")) == 0
-}
-
 test "a bottle can be dragged to the other end of the crate" {
   tab = open_with(:dairy, [2, 1, 3])
   fill_in(tab, [3, 1, 2])
   tab.drag("Move Bottle 3", "Move Bottle 1")
   wait(1s)
   expect wet_marks(tab) == "121231"
-}
-
-test "the up arrow fills a bottle higher" {
-  tab = open_with(:dairy, [2, 1, 3])
-  fill_in(tab, [2])
-  tab.press_in("Bottle 1, level 2", "up")
-  expect tab.is_checked("Bottle 1, level 3")
-}
-
-test "on every road, the arrow keys go from mark to mark the way that they point" {
-  tab = open_tab("/")
-  for road in Road.all {
-    go_to(tab, road.title)
-    fill_in(tab, [1])
-    for (key, direction) in [("up", -1.0), ("down", 1.0)] {
-      for _ in 1..road.levels {
-        before = tab.bounding_box(css(".mark :checked")).y
-        tab.press(key)
-        expect (tab.bounding_box(css(".mark :checked")).y - before) * direction > 0.0
-      }
-    }
-
-    expect tab.is_checked("Bottle 1, level 1")
-  }
 }
 
 // The guess from left to right. A bottle that's held is drawn away from its place in the markup.

@@ -40,7 +40,7 @@ header.panel-head { align-items: center; margin-block: -0.25rem }
 }
 
 .actions { display: flex; flex-wrap: wrap; gap: 0.5rem }
-.actions button { flex: 1 1 auto; min-height: 2.625rem }
+.actions :global(button) { flex: 1 1 auto; min-height: 2.625rem }
 .actions .drive { flex: 4 1 12rem; font-size: 1rem }
 
 #muted {

@@ -10,6 +10,7 @@ import ./questions
 import ./road { lowest_speed, speed_step }
 import ./session
 import ./shaking { Crossing, Spacing }
+import ./shelf { GuessButton }
 import ./speaker
 import ./words
 
@@ -85,14 +86,13 @@ pub view Controls() {
         </p>
       }
       <button class="primary drive"><Icon name={icons.truck}/>"Drive over the grid"</button>
-      <button
+      <GuessButton
         type="button"
         disabled={session.guess is none}
-        data-uses-guess
         on.click={driving.test_drive(session.chosen)}
       >
         "Test-drive my guess"
-      </button>
+      </GuessButton>
       <button
         type="button"
         disabled={session.game.is_lifted or driving.present is not none}

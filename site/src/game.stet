@@ -1,4 +1,5 @@
-// One attempt at one crate, from the first crossing until the cloth comes off.
+// One attempt at one crate, from the first crossing until the cloth comes off. This file has what
+// a game holds and its moves. Playing by ear and the scoring are in its two parts.
 import json { Json }
 import ./counts { Count, Subject, is_counted, subjects_of, true_counts }
 import ./crate { is_same_or_mirrored, listen }
@@ -6,6 +7,8 @@ import ./deduction
 import ./packing { Packing, Seed, Stamp, is_distinguishable, sound_alike }
 import ./road { Road }
 import ./shaking { Crossing, Level }
+
+part game_counts, game_scoring
 
 // A bottle in the player's guess. Its id stays with it when it's moved.
 pub data GuessBottle { key id: Int, level: Level? = none }
@@ -89,116 +92,6 @@ pub fn Game.is_under_way(self) -> Bool {
   not @is_lifted and (@heard.size > 0 or @bottles.any(bottle => bottle.level is not none))
 }
 
-pub fn Game.is_switch_locked(self) -> Bool {
-  @is_lifted or (not @is_by_ear and not @heard.is_empty())
-}
-
-// By ear is free until the first crossing, and then it can only go off.
-pub fn Game.set_by_ear(edit self, is_on: Bool) {
-  spec is_allowed = not old @is_lifted and (old @heard.is_empty() or not is_on)
-  claim @is_by_ear == if is_allowed { is_on } else { old @is_by_ear }
-  claim identical(self, Game { ..old self, is_by_ear: @is_by_ear, written: @written })
-  claim if @is_by_ear { identical(@written, old @written) }
-
-  if @is_switch_locked() { return }
-  @is_by_ear = is_on
-  if not is_on { @written = Map() }
-}
-
-// Whether the counting is left to the player, so that only the sound may tell of the crate.
-pub fn Game.is_counting(self) -> Bool { @is_by_ear and not @is_lifted }
-
-// Writes one count, or clears it.
-pub fn Game.write(edit self, subject: Subject, number: Int?) {
-  spec is_open = old @is_by_ear and not old @is_lifted
-  spec is_asked = is_counted(subject, old @road, old @heard)
-  spec most = if subject is :bottles(_) { old @road.slots } else { old @road.slots - 1 }
-  claim if is_open and is_asked and 0 <= (number else 0) <= most {
-    @written.get(subject) == number
-  } else {
-    identical(self, old self)
-  }
-
-  claim every other: Subject {
-    other == subject or @written.get(other) == old @written.get(other)
-  }
-
-  claim identical(self, Game { ..old self, written: @written })
-
-  if not @is_counting() or not subjects_of(@road, @heard).has(subject) { return }
-  match number {
-    some(it) => if 0 <= it <= subject.most_on(@road) { @written[subject] = it }
-    none => _ = @written.swap_remove(subject)
-  }
-}
-
-// Every count that the player has to write, blank or not.
-pub fn Game.written_counts(self) -> List<Count> {
-  claim result.size == subjects_of(@road, @heard).size
-  claim every index, subject in subjects_of(@road, @heard) {
-    result[index].subject == subject and result[index].number == @written.get(subject)
-  }
-
-  subjects_of(@road, @heard).map(subject => Count { subject, number: @written.get(subject) })
-}
-
-// What the page's advice goes by: the player's own counts, or else the true ones for `told`.
-pub fn Game.counts_to_go_by(self, crate: [Level], told: [Crossing]) -> List<Count> {
-  claim if not @is_by_ear or @is_lifted { result == true_counts(@road, crate, told) }
-
-  if @is_counting() { @written_counts() } else { true_counts(@road, crate, told) }
-}
-
-// By ear and under the cloth, the advice would be the same whatever the crate held.
-pub proof fn advice_by_ear_ignores_the_crate(
-  game: Game,
-  crate: [Level],
-  other: [Level],
-  told: [Crossing],
-) {
-  require game.is_by_ear and not game.is_lifted
-
-  claim game.counts_to_go_by(crate, told) == game.counts_to_go_by(other, told)
-}
-
-// The player has written what the readings of the crossings made would have shown.
-spec fn has_every_count_right(game: Game, crate: [Level]) -> Bool {
-  every crossing in game.heard {
-    game.written.get(:clinks(crossing)) == listen(crate, crossing).clinks and every level: Level {
-      if level <= game.road.levels and crossing.shakes(level) {
-        game.written.get(:bottles(level)) == listen(crate, crossing).rattles_at(level)
-      }
-    }
-  }
-}
-
-// The ledger asks for just the counts that the readings have.
-proof fn marking_is_fair(game: Game, crate: [Level]) {
-  claim has_every_count_right(game, crate) == every subject: Subject {
-    if is_counted(subject, game.road, game.heard) {
-      game.written.get(subject) == subject.number_in(crate)
-    }
-  }
-
-  prove every crossing in game.heard {
-    every level: Level {
-      if level <= game.road.levels and crossing.shakes(level) {
-        is_counted(:bottles(level), game.road, game.heard)
-          and listen(crate, crossing).rattles_at(level) == Subject.bottles(level).number_in(crate)
-      }
-    }
-  }
-}
-
-// With every count right, the advice is what an ordinary game would give.
-pub proof fn right_counts_get_the_ordinary_advice(game: Game, crate: [Level]) {
-  require has_every_count_right(game, crate)
-
-  claim game.counts_to_go_by(crate, game.heard) == true_counts(game.road, crate, game.heard)
-
-  marking_is_fair(game, crate)
-}
-
 // Notes a crossing. It's free to repeat one, or to drive once the cloth is off.
 pub fn Game.cross(edit self, crossing: Crossing) {
   claim if old @is_lifted or old @heard.has(crossing) { identical(self, old self) }
@@ -259,79 +152,4 @@ pub fn Game.lift_cloth(edit self) {
   claim identical(self, Game { ..old self, is_lifted: @guess() is not none })
 
   if @bottles.all(bottle => bottle.level is not none) { @is_lifted = true }
-}
-
-// A game earns a star for each of the first three that's true. Good Ear is a badge, and not a star.
-pub data Verdict { is_right: Bool, is_certain: Bool, is_thrifty: Bool, has_good_ear: Bool }
-
-pub fn Verdict.stars(self) -> Int {
-  claim result == one_if(@is_right) + one_if(@is_certain) + one_if(@is_thrifty)
-
-  [@is_right, @is_certain, @is_thrifty].count(it => it)
-}
-
-spec fn one_if(is_won: Bool) -> Int {
-  if is_won { 1 } else { 0 }
-}
-
-// Nothing but the crate and its mirror image would have sounded the same on every crossing made.
-spec fn leaves_no_doubt(game: Game, crate: [Level]) -> Bool {
-  every other: List<Level> {
-    if game.road.allows(other) and other != crate and other != crate.reversed() {
-      any crossing in game.heard { listen(other, crossing) != listen(crate, crossing) }
-    }
-  }
-}
-
-// How the guess compares with the crate, once the cloth is off.
-pub fn Game.verdict(self, crate: [Level]) -> Verdict? {
-  claim (result is none) == not @is_lifted
-  claim if result is some(verdict) and @guess() is some(guess) {
-    verdict.is_right == (guess == crate or guess == crate.reversed())
-  }
-
-  claim if result is some(verdict) {
-    verdict.is_certain == (verdict.is_right and leaves_no_doubt(self, crate))
-  }
-
-  claim if result is some(verdict) {
-    verdict.is_thrifty == (verdict.is_certain and @heard.size <= @road.par and not @was_helped)
-  }
-
-  claim if result is some(verdict) {
-    verdict.has_good_ear
-      == (verdict.is_certain and @is_by_ear and has_every_count_right(self, crate))
-  }
-
-  if not @is_lifted { return none }
-  guess = try @guess()
-  is_right = is_same_or_mirrored(guess, crate)
-  is_certain = is_right and deduction.is_certain(@road, crate, @heard)
-  is_thrifty = is_certain and @heard.size <= @road.par and not @was_helped
-  proof marking_is_fair(self, crate)
-  has_good_ear = is_certain and @is_by_ear and @written_counts().all(it => it.is_right_for(crate))
-  Verdict { is_right, is_certain, is_thrifty, has_good_ear }
-}
-
-// A lucky guess can't win more than one star, or Good Ear: while some other arrangement fits every
-// trace, a guess is at best right.
-pub proof fn luck_wins_one_star(game: Game, crate: [Level], other: [Level]) {
-  require game.road.allows(other) and other != crate and other != crate.reversed()
-  require sound_alike(other, crate, game.heard)
-
-  claim if game.verdict(crate) is some(verdict) {
-    verdict.stars() <= 1 and not verdict.has_good_ear
-  }
-}
-
-// Nobody loses by bad luck: a guess that fits every crossing on offer is always accepted.
-pub proof fn careful_listening_wins(game: Game, crate: [Level]) {
-  require is_distinguishable(game.road, crate)
-  require every crossing: Crossing {
-    if game.road.offers(crossing) { game.heard.has(crossing) }
-  }
-
-  claim if game.verdict(crate) is some(verdict) and game.guess() is some(guess) {
-    if sound_alike(guess, crate, game.heard) { verdict.is_right }
-  }
 }

@@ -38,7 +38,8 @@ pub type Game {
 pub Game is Json { seed_or_disguise as "seed" }
 
 // No move swaps the crate, takes back a crossing or a hint, or changes a game whose cloth is off.
-// Nor does one make a game by ear once the page has counted a crossing for it.
+// Nor does one make a game by ear once the page has counted a crossing for it. Every method has
+// to keep to this, so no method's own claims repeat it.
 spec fn follows(before: Game, after: Game) -> Bool {
   after.road == before.road
     and after.packing() == before.packing()
@@ -94,8 +95,6 @@ pub fn Game.is_under_way(self) -> Bool {
 
 // Notes a crossing. It's free to repeat one, or to drive once the cloth is off.
 pub fn Game.cross(edit self, crossing: Crossing) {
-  claim if old @is_lifted or old @heard.has(crossing) { identical(self, old self) }
-  claim if not @is_lifted and @road.offers(crossing) { @heard.has(crossing) }
   spec counts = not old @is_lifted and old @road.offers(crossing) and not old @heard.has(crossing)
   claim @heard == if counts { old @heard + [crossing] } else { old @heard }
   claim identical(self, Game { ..old self, heard: @heard })
@@ -105,14 +104,12 @@ pub fn Game.cross(edit self, crossing: Crossing) {
 }
 
 pub fn Game.note_help(edit self) {
-  claim if old @is_lifted { identical(self, old self) }
   claim if not old @is_lifted { identical(self, Game { ..old self, was_helped: true }) }
 
   if not @is_lifted { @was_helped = true }
 }
 
 pub fn Game.fill(edit self, id: Int, level: Level) {
-  claim if old @is_lifted { identical(self, old self) }
   claim identical(self, Game { ..old self, bottles: @bottles })
   spec chosen = old @bottles.find_where(bottle => bottle.id == id)
   claim every slot, bottle in old @bottles {
@@ -127,7 +124,6 @@ pub fn Game.fill(edit self, id: Int, level: Level) {
 
 // Takes a bottle of the guess out of its slot and puts it in another. Those in between shift along.
 pub fn Game.move_bottle(edit self, from: Size, to: Size) {
-  claim if old @is_lifted { identical(self, old self) }
   claim identical(self, Game { ..old self, bottles: @bottles })
   claim is_permutation(@bottles, old @bottles)
   claim if @is_lifted or from >= @bottles.size or to >= @bottles.size {

@@ -44,10 +44,8 @@ pub fn Progress.go_to(edit self, road: Road, packing: Packing, is_by_ear: Bool) 
 pub fn Progress.stars_on(self, road: Road) -> Int { @best.get(road.name) else 0 }
 
 pub fn Progress.lift_cloth(edit self) {
-  // A worse game never takes stars away.
-  claim every road: Road { @stars_on(road) >= old @stars_on(road) }
-
   // The guess is judged against this game's own crate, and its stars count for this road alone.
+  // A worse game never takes stars away.
   claim every road: Road {
     if road == @game.road and @game.verdict(crate_of(road, @game.packing())) is some(verdict) {
       @stars_on(road) == max(old @stars_on(road), verdict.stars())

@@ -1,11 +1,33 @@
 import json
-import test_tabs { css, open_tab }
+import test_tabs { css, open_tab, wait }
 import ./game { Game }
-import ./helpers { fill_in, go_to, open_with, rows, selected_road, set_off, set_save }
+import ./helpers {
+  drive, every_star, fill_in, go_to, lanes, open_page, open_with, rows, selected_road, set_off,
+  set_save, stars_won, tally, uncovered,
+}
 import ./progress { Progress }
 import ./road { Road }
 
 with test_tabs
+
+test "the game in README.md runs as shown" {
+  tab = open_page("/?crate=dairy-3")
+  expect tally(tab) == "0 crossings, par 3 · 18 arrangements fit"
+  expect tab.texts(css("#forecast, #speed, #spacing"))
+    == ["9 bumps a second shakes levels 1 and 2", "0.9 m/s", "10 cm"]
+  tab.click("Drive over the grid")
+  wait(6s)
+  expect lanes(tab, "Crossing 1") == ["Level 1 1 bottle", "Level 2 1 bottle", "Clinks 1 pair"]
+  expect tally(tab) == "1 crossing, par 3 · 2 arrangements fit"
+  drive(tab, 150, "Close")
+  expect lanes(tab, "Crossing 2") == ["Level 2 1 bottle", "Level 3 1 bottle", "Clinks 1 pair"]
+  expect tally(tab) == "2 crossings, par 3 · only one arrangement fits"
+  fill_in(tab, [1, 2, 3])
+  expect tab.is_visible("It fits every trace so far.")
+  tab.click("Lift the cloth")
+  expect uncovered(tab) == "3 2 1" and tab.is_visible("That's the crate!")
+  expect stars_won(tab) == every_star
+}
 
 test "each road has its own levels, and the chosen road is remembered" {
   tab = open_with(:dairy, [2, 1, 3])

@@ -92,15 +92,6 @@ proof fn marking_is_fair(game: Game, crate: [Level]) {
       game.written.get(subject) == subject.number_in(crate)
     }
   }
-
-  prove every crossing in game.heard {
-    every level: Level {
-      if level <= game.road.levels and crossing.shakes(level) {
-        is_counted(:bottles(level), game.road, game.heard)
-          and listen(crate, crossing).rattles_at(level) == Subject.bottles(level).number_in(crate)
-      }
-    }
-  }
 }
 
 // With every count right, the advice is what an ordinary game would give.

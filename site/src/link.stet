@@ -110,7 +110,6 @@ pub proof fn a_numbered_code_opens_what_was_packed(road: Road, crate: [Level], s
   if pack_by_hand(road, crate, stamp) is some(:by_hand(disguise, _)) {
     // The number is too short to be taken for letters.
     prove "{disguise}".size < label_size
-    prove read_label("{disguise}") == some((disguise, none))
     rest = "packed-{disguise}"
     prove code_of(road, :by_hand(disguise, none)).cut('-') == (road.name, some(rest[..]))
   }

@@ -13,7 +13,7 @@ part game_counts, game_scoring
 // A bottle in the player's guess. Its id stays with it when it's moved.
 pub data GuessBottle { key id: Int, level: Level? = none }
 
-// The crate isn't kept here, since its packing gives it. That keeps the answer out of what's saved.
+// The crate isn't kept here, since its packing gives it. So a save doesn't spell out the answer.
 pub type Game {
   pub readonly road: Road,
   // The packing is in three fields, since the first saves have just a seed.
